@@ -1,0 +1,20 @@
+# Notes
+
+## Open questions
+- **Do items earn credit after one ranking has run out?** The spec credits a chosen item to the
+  ranking that picked it, and excepts only the shared opening, so they do. That favors the longer
+  ranking, even if people choose at random. A team that doesn't want to reward length can limit the
+  list to the shorter ranking's count of distinct items.
+- **Does the shared opening use up turns?** Here it doesn't: nobody owns it, and the first round
+  starts after it. If it did, an opening of odd length would cost one ranking a turn, and the other
+  could get two ahead in items that earn credit.
+- **Is a trial in which nothing was chosen a tie?** Here it is, so that every trial is counted.
+
+## Rules that must always hold
+1. No item appears twice.
+2. On its turn, a ranking adds its best item not yet shown, and each round's flip says who goes first.
+3. While both rankings have items left, their pick counts differ by at most one.
+4. Items in an opening stretch that the rankings share earn credit for neither.
+5. Swapping the rankings and the flips gives the same list with the credit mirrored.
+6. A trial goes to the ranking that picked more of the chosen items, and each trial is counted once,
+   as a win, a loss or a tie.
