@@ -1,0 +1,78 @@
+// Blends two rankings into one list, by letting them pick in turn.
+
+part of teamdraft
+
+// Which ranking earns the credit if an item is chosen.
+pub type Owner = a | b
+
+// The list to show. `owners[i]` is the owner of `items[i]`.
+pub data Blend<Item> { items: List<Item>, owners: List<Owner> }
+
+// The draft needed more flips than it was given. Making one up would bias the trial.
+pub data OutOfFlips { given: Size }
+
+OutOfFlips is Shown {
+  fn text(self) -> Text {
+    "the draft needs more than {@given.with_noun("flip", "flips")}"
+  }
+}
+
+// Blends the rankings `a` and `b`, which each have their best item first. Two items are the same if
+// `identity` gives equal values for them.
+//
+// In each round, both rankings add their best item that isn't shown yet. `a` goes first in round n
+// if `flips[n]` is true, and `b` does if it's false. Once a ranking has nothing left, the other
+// adds the rest.
+pub fn blend<Item: Copy, Id: Key>(
+  a: [Item],
+  b: [Item],
+  identity: pure fn(Item) -> Id,
+  flips: [Bool],
+) -> Blend<Item> fails OutOfFlips {
+  var items = List<Item>(), owners = List<Owner>(), shown = Set<Id>()
+  var next_a: Size = 0, next_b: Size = 0, picks_a: Size = 0, picks_b: Size = 0
+  loop {
+    next_a = skip_shown(a, next_a, identity, shown)
+    next_b = skip_shown(b, next_b, identity, shown)
+    a_has_more = next_a < a.size
+    b_has_more = next_b < b.size
+    if not a_has_more and not b_has_more { break }
+
+    is_from_a = if a_has_more and b_has_more {
+      is_turn_of_a(picks_a, picks_b, flips)
+    } else {
+      a_has_more
+    }
+
+    item = if is_from_a { a[next_a] } else { b[next_b] }
+    shown.put(identity(item))
+    items.push(item)
+    if is_from_a {
+      owners.push(:a)
+      picks_a += 1
+    } else {
+      owners.push(:b)
+      picks_b += 1
+    }
+  }
+
+  Blend { items, owners }
+}
+
+// Returns the first position from `start` on whose item isn't shown, or else the ranking's size.
+fn skip_shown<Item, Id: Key>(
+  ranking: [Item],
+  start: Size,
+  identity: pure fn(Item) -> Id,
+  shown: Set<Id>,
+) -> Size {
+  var at = start
+  while at < ranking.size and shown.has(identity(ranking[at])) { at += 1 }
+  at
+}
+
+// The ranking that's behind finishes the round. If they're level, the next flip starts a new one.
+fn is_turn_of_a(picks_a: Size, picks_b: Size, flips: [Bool]) -> Bool {
+  if picks_a != picks_b { return picks_a < picks_b }
+  flips.get(picks_a) else fail OutOfFlips { given: flips.size }
+}

@@ -1,0 +1,48 @@
+import teamdraft { OutOfFlips, blend }
+
+// Blends rankings of letters, and spells the result as the list and then its owners.
+fn spelled(a: Str, b: Str, flips: [Bool]) -> Text {
+  blended = blend(a.bytes, b.bytes, letter => letter, flips)
+  "{blended.items.utf8_lossy()} {blended.owners.map(owner => owner.name).join("")}"
+}
+
+test "each round's flip says who goes first" {
+  expect spelled("PQ", "XY", [true, true]) == "PXQY abab"
+  expect spelled("PQ", "XY", [true, false]) == "PXYQ abba"
+  expect spelled("PQ", "XY", [false, true]) == "XPQY baab"
+  expect spelled("PQ", "XY", [false, false]) == "XPYQ baba"
+}
+
+test "a ranking whose best item is taken adds its next best" {
+  expect spelled("PQRS", "QRPT", [true, false]) == "PQRST abbab"
+}
+
+test "a ranking that repeats an item shows it once, and loses no turn" {
+  expect spelled("PPPQ", "XY", [true, true]) == "PXQY abab"
+}
+
+test "when one ranking runs out, the other adds the rest without flips" {
+  expect spelled("P", "XYZ", [true]) == "PXYZ abbb"
+  expect spelled("PQR", "", []) == "PQR aaa"
+  expect spelled("", "", []) == " "
+}
+
+test "running out of flips is a failure, and spare ones are ignored" {
+  expect spelled("PQ", "XY", [true]) fails OutOfFlips { given: 1 }
+  expect "{OutOfFlips { given: 1 }}" == "the draft needs more than 1 flip"
+  expect spelled("P", "X", [false, true, true]) == "XP ba"
+}
+
+data Hit { url: Text, score: F64 }
+
+test "items are matched by identity, and the picker's version is shown" {
+  a = [Hit { url: "/tea", score: 0.9 }, Hit { url: "/mug", score: 0.8 }]
+  b = [Hit { url: "/mug", score: 7.0 }, Hit { url: "/tea", score: 6.0 }]
+  expect blend(a, b, hit => hit.url, [true]).items == [a[0], b[0]]
+}
+
+test "items and identities may be borrowed text" {
+  a = "tea mug".words().list()
+  b = "pot tea".words().list()
+  expect blend(a, b, word => word, [false, true]).items == ["pot", "tea", "mug"]
+}
