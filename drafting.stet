@@ -2,8 +2,8 @@
 
 part of teamdraft
 
-// Which ranking earns the credit if an item is chosen.
-pub type Owner = a | b
+// Which ranking earns the credit if an item is chosen. `neither` marks the opening that they share.
+pub type Owner = a | b | neither
 
 // The list to show. `owners[i]` is the owner of `items[i]`.
 pub data Blend<Item> { items: List<Item>, owners: List<Owner> }
@@ -20,9 +20,13 @@ OutOfFlips is Shown {
 // Blends the rankings `a` and `b`, which each have their best item first. Two items are the same if
 // `identity` gives equal values for them.
 //
-// In each round, both rankings add their best item that isn't shown yet. `a` goes first in round n
-// if `flips[n]` is true, and `b` does if it's false. Once a ranking has nothing left, the other
-// adds the rest.
+// The list opens with the items that both rankings start with, in the same order. Neither owns
+// them, and they use up no turns. If their two versions of such an item differ, the first flip says
+// whose is shown.
+//
+// Then in each round, both rankings add their best item that isn't shown yet. `a` goes first in
+// round n if `flips[n]` is true, and `b` does if it's false. Once a ranking has nothing left, the
+// other adds the rest.
 pub fn blend<Item: Copy, Id: Key>(
   a: [Item],
   b: [Item],
@@ -44,10 +48,18 @@ pub fn blend<Item: Copy, Id: Key>(
       a_has_more
     }
 
+    is_shared = picks_a == 0
+      and picks_b == 0
+      and a_has_more
+      and b_has_more
+      and identity(a[next_a]) == identity(b[next_b])
+
     item = if is_from_a { a[next_a] } else { b[next_b] }
     shown.put(identity(item))
     items.push(item)
-    if is_from_a {
+    if is_shared {
+      owners.push(:neither)
+    } else if is_from_a {
       owners.push(:a)
       picks_a += 1
     } else {

@@ -1,9 +1,11 @@
 import teamdraft { OutOfFlips, blend }
 
-// Blends rankings of letters, and spells the result as the list and then its owners.
+// Blends rankings of letters, and spells the result as the list and then its owners, with a
+// dash for neither.
 fn spelled(a: Str, b: Str, flips: [Bool]) -> Text {
   blended = blend(a.bytes, b.bytes, letter => letter, flips)
-  "{blended.items.utf8_lossy()} {blended.owners.map(owner => owner.name).join("")}"
+  marks = blended.owners.map(owner => if owner == :neither { "-" } else { owner.name })
+  "{blended.items.utf8_lossy()} {marks.join("")}"
 }
 
 test "each round's flip says who goes first" {
@@ -33,12 +35,33 @@ test "running out of flips is a failure, and spare ones are ignored" {
   expect spelled("P", "X", [false, true, true]) == "XP ba"
 }
 
+test "a shared opening belongs to neither, and uses up no turn or flip" {
+  expect spelled("OPQ", "OXY", [true, false]) == "OPXYQ -abba"
+  expect spelled("PQR", "PQR", [false]) == "PQR ---"
+  expect spelled("PQ", "PQRS", [true]) == "PQRS --bb"
+}
+
+test "a repeat doesn't end the shared opening" {
+  expect spelled("PPQR", "PQPX", [true]) == "PQRX --ab"
+}
+
+test "agreeing again after a difference isn't part of the opening" {
+  expect spelled("PQRS", "QPRS", [true, false]) == "PQRS abba"
+}
+
 data Hit { url: Text, score: F64 }
 
 test "items are matched by identity, and the picker's version is shown" {
   a = [Hit { url: "/tea", score: 0.9 }, Hit { url: "/mug", score: 0.8 }]
   b = [Hit { url: "/mug", score: 7.0 }, Hit { url: "/tea", score: 6.0 }]
   expect blend(a, b, hit => hit.url, [true]).items == [a[0], b[0]]
+}
+
+test "the first flip says whose version of a shared item is shown" {
+  a = [Hit { url: "/tea", score: 0.9 }]
+  b = [Hit { url: "/tea", score: 6.0 }]
+  expect blend(a, b, hit => hit.url, [true]).items == a
+  expect blend(a, b, hit => hit.url, [false]).items == b
 }
 
 test "items and identities may be borrowed text" {
