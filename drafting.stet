@@ -17,6 +17,11 @@ OutOfFlips is Shown {
   }
 }
 
+// Returns a number of flips that's enough to blend any rankings of these sizes.
+pub fn flips_needed(a_size: Size, b_size: Size, limit: Size = Size.largest()) -> Size {
+  min(min(a_size, b_size), limit.ceil_div(2))
+}
+
 // Blends the rankings `a` and `b`, which each have their best item first. Two items are the same if
 // `identity` gives equal values for them.
 //
@@ -27,15 +32,18 @@ OutOfFlips is Shown {
 // Then in each round, both rankings add their best item that isn't shown yet. `a` goes first in
 // round n if `flips[n]` is true, and `b` does if it's false. Once a ranking has nothing left, the
 // other adds the rest.
+//
+// The list stops at `limit` items, and the rankings are only read as far as that takes.
 pub fn blend<Item: Copy, Id: Key>(
   a: [Item],
   b: [Item],
   identity: pure fn(Item) -> Id,
   flips: [Bool],
+  limit: Size = Size.largest(),
 ) -> Blend<Item> fails OutOfFlips {
   var items = List<Item>(), owners = List<Owner>(), shown = Set<Id>()
   var next_a: Size = 0, next_b: Size = 0, picks_a: Size = 0, picks_b: Size = 0
-  loop {
+  while items.size < limit {
     next_a = skip_shown(a, next_a, identity, shown)
     next_b = skip_shown(b, next_b, identity, shown)
     a_has_more = next_a < a.size

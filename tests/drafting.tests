@@ -1,9 +1,9 @@
-import teamdraft { OutOfFlips, blend }
+import teamdraft { OutOfFlips, blend, flips_needed }
 
 // Blends rankings of letters, and spells the result as the list and then its owners, with a
 // dash for neither.
-fn spelled(a: Str, b: Str, flips: [Bool]) -> Text {
-  blended = blend(a.bytes, b.bytes, letter => letter, flips)
+fn spelled(a: Str, b: Str, flips: [Bool], limit: Size = Size.largest()) -> Text {
+  blended = blend(a.bytes, b.bytes, letter => letter, flips, limit)
   marks = blended.owners.map(owner => if owner == :neither { "-" } else { owner.name })
   "{blended.items.utf8_lossy()} {marks.join("")}"
 }
@@ -47,6 +47,23 @@ test "a repeat doesn't end the shared opening" {
 
 test "agreeing again after a difference isn't part of the opening" {
   expect spelled("PQRS", "QPRS", [true, false]) == "PQRS abba"
+}
+
+test "the list stops at its limit, even inside a round or the opening" {
+  expect spelled("PQR", "XYZ", [true, false], limit: 3) == "PXY abb"
+  expect spelled("PQR", "PQR", [true], limit: 2) == "PQ --"
+  expect spelled("PQR", "XYZ", [], limit: 0) == " "
+}
+
+test "rankings with nothing in common use every flip that flips_needed asks for" {
+  a = "PQRS"[..each(0..=4)]
+  b = "WXYZ"[..each(0..=4)]
+  limit = each(0..=9)
+  needed = flips_needed(a.size, b.size, limit)
+  _ = spelled(a, b, List.filled(needed, true), limit)
+  if needed > 0 {
+    expect spelled(a, b, List.filled(needed - 1, true), limit) fails OutOfFlips { .. }
+  }
 }
 
 data Hit { url: Text, score: F64 }
