@@ -3,4 +3,4 @@
 
 pub module
 
-part drafting
+part drafting, scoring

@@ -1,0 +1,53 @@
+// Turns the positions that people chose into wins, losses and ties.
+
+part of teamdraft
+
+// One showing of a blended list. `chosen` has the positions that the person chose, counted from 0
+// and in any order.
+pub data Trial { owners: List<Owner>, chosen: List<Int> }
+
+// How many of a trial's chosen items each ranking picked.
+pub data Credit { a: Size, b: Size }
+
+// How a trial went for ranking `a`, so a loss is a win for `b`.
+pub type Outcome = win | loss | tie
+
+// A chosen position isn't in the list. The choices may then be from another list, or be counted
+// from 1, so skipping just that one could credit the others to the wrong ranking.
+pub data NoSuchPosition { position: Int, list_size: Size }
+
+NoSuchPosition is Shown {
+  fn text(self) -> Text {
+    "a list of {@list_size.with_noun("item", "items")} has no position {@position}, counting from 0"
+  }
+}
+
+// Credits each chosen item to its owner. An item counts once, however often it was chosen.
+pub fn Trial.credit(self) -> Credit fails NoSuchPosition {
+  var is_chosen = List.filled(@owners.size, false)
+  for position in @chosen {
+    if not 0 <= position < @owners.size {
+      fail NoSuchPosition { position, list_size: @owners.size }
+    }
+
+    is_chosen[position] = true
+  }
+
+  var credit = Credit { a: 0, b: 0 }
+  for position, owner in @owners {
+    if not is_chosen[position] { continue }
+    match owner {
+      :a => credit.a += 1
+      :b => credit.b += 1
+      :neither => {}
+    }
+  }
+
+  credit
+}
+
+// The ranking with more credit wins. A trial in which nothing was chosen is a tie.
+pub fn Trial.outcome(self) -> Outcome fails NoSuchPosition {
+  credit = @credit()
+  if credit.a > credit.b { :win } else if credit.a < credit.b { :loss } else { :tie }
+}
