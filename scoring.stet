@@ -51,3 +51,41 @@ pub fn Trial.outcome(self) -> Outcome fails NoSuchPosition {
   credit = @credit()
   if credit.a > credit.b { :win } else if credit.a < credit.b { :loss } else { :tie }
 }
+
+// The outcomes of many trials, for ranking `a`.
+pub data Tally { wins: Size, losses: Size, ties: Size }
+
+pub fn Tally.new() -> Tally { Tally { wins: 0, losses: 0, ties: 0 } }
+
+// Counts one more trial. One that's refused changes nothing.
+pub fn Tally.add(edit self, trial: Trial) fails NoSuchPosition {
+  match trial.outcome() {
+    :win => @wins += 1
+    :loss => @losses += 1
+    :tie => @ties += 1
+  }
+}
+
+// Adds the trials that were counted elsewhere, such as on another server or another day.
+pub fn Tally.merge(edit self, other: Tally) {
+  @wins += other.wins
+  @losses += other.losses
+  @ties += other.ties
+}
+
+// The first trial of a batch that was refused, and why.
+pub data BadTrial { index: Size, problem: NoSuchPosition }
+
+BadTrial is Shown {
+  fn text(self) -> Text { "trial {@index}: {@problem}" }
+}
+
+// Counts a batch of trials.
+pub fn tally(trials: [Trial]) -> Tally fails BadTrial {
+  var total = Tally.new()
+  for index, trial in trials {
+    total.add(trial) catch problem { fail BadTrial { index, problem } }
+  }
+
+  total
+}

@@ -1,4 +1,4 @@
-import teamdraft { Credit, NoSuchPosition, Trial }
+import teamdraft { BadTrial, Credit, NoSuchPosition, Tally, Trial, tally }
 
 fn choosing(chosen: [Int]) -> Trial { Trial { owners: [:neither, :a, :b, :b, :a], chosen } }
 
@@ -23,4 +23,35 @@ test "an item that's chosen again counts once" {
 test "a position outside the list is refused" {
   bad = each(-1, 5, Int.min_value(), Int.max_value())
   expect choosing([1, bad]).outcome() fails NoSuchPosition { position: bad, list_size: 5 }
+}
+
+test "each trial counts once, however wide its margin" {
+  trials = [
+    choosing([1, 4]),
+    choosing([2]),
+    choosing([3]),
+    choosing([]),
+    choosing([0]),
+    choosing([1, 2]),
+  ]
+  expect tally(trials) == Tally { wins: 1, losses: 2, ties: 3 }
+
+  split = each(0..=trials.size)
+  var merged = tally(trials[..split])
+  merged.merge(tally(trials[split..]))
+  expect merged == tally(trials)
+}
+
+test "a refused trial leaves the tally as it was" {
+  var total = tally([choosing([1])])
+  expect total.add(choosing([2, 9])) fails NoSuchPosition { .. }
+  expect total == Tally { wins: 1, losses: 0, ties: 0 }
+}
+
+test "a batch names its first bad trial" {
+  trials = [choosing([1]), choosing([5]), choosing([-1])]
+  expect tally(trials) fails BadTrial { index: 1, .. }
+  _ = tally(trials) catch e {
+    expect "{e}" == "trial 1: a list of 5 items has no position 5, counting from 0"
+  }
 }
