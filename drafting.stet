@@ -4,6 +4,7 @@ part of teamdraft
 
 // Which ranking earns the credit if an item is chosen. `neither` marks the opening that they share.
 pub type Owner = a | b | neither
+pub Owner is Json
 
 // The list to show. `owners[i]` is the owner of `items[i]`.
 pub data Blend<Item> { items: List<Item>, owners: List<Owner> }

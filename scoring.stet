@@ -4,7 +4,7 @@ part of teamdraft
 
 // One showing of a blended list. `chosen` has the positions that the person chose, counted from 0
 // and in any order.
-pub data Trial { owners: List<Owner>, chosen: List<Int> }
+pub data Trial is Json { owners: List<Owner>, chosen: List<Int> }
 
 // How many of a trial's chosen items each ranking picked.
 pub data Credit { a: Size, b: Size }
@@ -53,7 +53,7 @@ pub fn Trial.outcome(self) -> Outcome fails NoSuchPosition {
 }
 
 // The outcomes of many trials, for ranking `a`.
-pub data Tally { wins: Size, losses: Size, ties: Size }
+pub data Tally is Json { wins: Size, losses: Size, ties: Size }
 
 pub fn Tally.new() -> Tally { Tally { wins: 0, losses: 0, ties: 0 } }
 

@@ -3,4 +3,6 @@
 
 pub module
 
+import json { Json }
+
 part drafting, scoring

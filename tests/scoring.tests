@@ -1,4 +1,5 @@
-import teamdraft { BadTrial, Credit, NoSuchPosition, Tally, Trial, tally }
+import json
+import teamdraft { BadTrial, Credit, NoSuchPosition, Owner, Tally, Trial, tally }
 
 fn choosing(chosen: [Int]) -> Trial { Trial { owners: [:neither, :a, :b, :b, :a], chosen } }
 
@@ -54,4 +55,19 @@ test "a batch names its first bad trial" {
   _ = tally(trials) catch e {
     expect "{e}" == "trial 1: a list of 5 items has no position 5, counting from 0"
   }
+}
+
+test "owners are logged as JSON, and scored once the choices are known" {
+  logged = json.encode(choosing([]).owners)
+  expect logged == `["neither","a","b","b","a"]`
+  expect Trial { owners: json.decode<List<Owner>>(logged), chosen: [2] }.outcome() == :loss
+}
+
+test "trials and tallies are read and written as JSON" {
+  trial = json.decode<Trial>(`{"owners":["neither","b","a"],"chosen":[2]}`)
+  expect json.encode(tally([trial])) == `{"wins":1,"losses":0,"ties":0}`
+}
+
+test "a logged trial that lacks its choices isn't taken for a tie" {
+  expect json.decode<Trial>(`{"owners":["a","b"],"clicked":[0]}`) fails json.Error { .. }
 }
