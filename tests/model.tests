@@ -1,0 +1,94 @@
+// Compares the package with a slow draft that's played a round at a time, as the spec tells it.
+
+import teamdraft { Blend, Owner, Tally, Trial, blend, flips_needed }
+
+// With few pages, generated rankings often overlap and repeat themselves.
+type Page = Int where 0 <= it <= 7
+data Hit { page: Page, version: u8 }
+
+// Each ranking holds just the hits that it has left.
+type Model { a: List<Hit>, b: List<Hit>, picks: List<(Hit, Owner)> = [] }
+
+fn Model.show(edit self, hit: Hit, owner: Owner) {
+  @picks.push((hit, owner))
+  @a.retain(other => other.page != hit.page)
+  @b.retain(other => other.page != hit.page)
+}
+
+fn Model.take_turn(edit self, owner: Owner) {
+  best = if owner == :a { @a.first() } else { @b.first() }
+  if best is some(hit) { @show(hit, owner) }
+}
+
+fn model_blend(a: [Hit], b: [Hit], flips: [Bool], limit: Size) -> Blend<Hit> {
+  var model = Model { a, b }
+  while model.picks.size < limit and model.a.size > 0 and model.b.size > 0 {
+    if model.a[0].page != model.b[0].page { break }
+    model.show(if flips[0] { model.a[0] } else { model.b[0] }, :neither)
+  }
+
+  var round = 0
+  while model.picks.size < limit and model.a.size + model.b.size > 0 {
+    a_goes_first = model.a.is_empty() or model.b.is_empty() or flips[round]
+    model.take_turn(if a_goes_first { :a } else { :b })
+    model.take_turn(if a_goes_first { :b } else { :a })
+    round += 1
+  }
+
+  picks = model.picks.first_items(limit)
+  Blend { items: picks.map(pick => pick.0), owners: picks.map(pick => pick.1) }
+}
+
+fn low_bits(bits: Int, count: Size) -> List<Bool> {
+  List.filled_by(count, i => i < 8 and ((bits >> i) & 1) == 1)
+}
+
+test "a blend matches the model" (
+  opening: [Page],
+  rest_a: [Hit],
+  rest_b: [Hit],
+  bits: u8,
+  limit: u8,
+) {
+  a = opening.map(page => Hit { page, version: 1 }) + rest_a
+  b = opening.map(page => Hit { page, version: 2 }) + rest_b
+  flips = low_bits(bits, flips_needed(a.size, b.size, limit))
+  expect blend(a, b, hit => hit.page, flips, limit) == model_blend(a, b, flips, limit)
+}
+
+// Every ranking of up to three hits from four pages, including those with repeats.
+fn small_rankings(version: u8) -> List<List<Hit>> {
+  var rankings: List<List<Hit>> = [[]], at = 0
+  while rankings[at].size < 3 {
+    for page in 0..4 { rankings.push(rankings[at] + [Hit { page, version }]) }
+    at += 1
+  }
+
+  rankings
+}
+
+test "every small blend matches the model" {
+  rankings_b = small_rankings(2)
+  for a in small_rankings(1) {
+    for b in rankings_b {
+      for bits in 0..8 {
+        flips = low_bits(bits, flips_needed(a.size, b.size))
+        expect blend(a, b, hit => hit.page, flips) == model_blend(a, b, flips, 6)
+      }
+    }
+  }
+}
+
+test "someone who chooses by position alone favors neither of two orders of the same items" {
+  b = each("PQRST", "PQTSR", "PRSTQ", "QRSTP", "TSRQP")
+  habit = low_bits(each(0..32), 5)
+  chosen = [0, 1, 2, 3, 4].filter(position => habit[position])
+
+  var total = Tally.new()
+  for bits in 0..8 {
+    owners = blend("PQRST".bytes, b.bytes, letter => letter, low_bits(bits, 3)).owners
+    total.add(Trial { owners, chosen })
+  }
+
+  expect total.wins == total.losses
+}
