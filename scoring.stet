@@ -24,8 +24,15 @@ NoSuchPosition is Shown {
 
 // Credits each chosen item to its owner. An item counts once, however often it was chosen.
 pub fn Trial.credit(self) -> Credit fails NoSuchPosition {
+  claim succeeds == @is_valid()
+  claim if succeeds {
+    result.a == @chosen_from(:a) and result.b == @chosen_from(:b)
+  }
+
   var is_chosen = List.filled(@owners.size, false)
-  for position in @chosen {
+  for index, position in @chosen {
+    invariant every at in 0..@owners.size { is_chosen[at] == @chosen[..index].has(at) }
+
     if not 0 <= position < @owners.size {
       fail NoSuchPosition { position, list_size: @owners.size }
     }
@@ -35,6 +42,9 @@ pub fn Trial.credit(self) -> Credit fails NoSuchPosition {
 
   var credit = Credit { a: 0, b: 0 }
   for position, owner in @owners {
+    invariant credit.a == range_list(0, position).count(at => @earns(:a, at))
+    invariant credit.b == range_list(0, position).count(at => @earns(:b, at))
+
     if not is_chosen[position] { continue }
     match owner {
       :a => credit.a += 1
@@ -48,6 +58,11 @@ pub fn Trial.credit(self) -> Credit fails NoSuchPosition {
 
 // The ranking with more credit wins. A trial in which nothing was chosen is a tie.
 pub fn Trial.outcome(self) -> Outcome fails NoSuchPosition {
+  claim succeeds == @is_valid()
+  claim if succeeds {
+    (result == :win) == (@lead() > 0) and (result == :loss) == (@lead() < 0)
+  }
+
   credit = @credit()
   if credit.a > credit.b { :win } else if credit.a < credit.b { :loss } else { :tie }
 }
@@ -59,6 +74,11 @@ pub fn Tally.new() -> Tally { Tally { wins: 0, losses: 0, ties: 0 } }
 
 // Counts one more trial. One that's refused changes nothing.
 pub fn Tally.add(edit self, trial: Trial) fails NoSuchPosition {
+  claim succeeds == trial.is_valid()
+  claim @wins == old @wins + Int(succeeds and trial.lead() > 0)
+  claim @losses == old @losses + Int(succeeds and trial.lead() < 0)
+  claim @ties == old @ties + Int(succeeds and trial.lead() == 0)
+
   match trial.outcome() {
     :win => @wins += 1
     :loss => @losses += 1
@@ -82,6 +102,13 @@ BadTrial is Shown {
 
 // Counts a batch of trials.
 pub fn tally(trials: [Trial]) -> Tally fails BadTrial {
+  claim succeeds == every trial in trials { trial.is_valid() }
+  claim if succeeds { result.wins == trials.count(trial => trial.lead() > 0) }
+  claim if succeeds { result.losses == trials.count(trial => trial.lead() < 0) }
+
+  // No trial is dropped, or counted twice.
+  claim if succeeds { result.wins + result.losses + result.ties == trials.size }
+
   var total = Tally.new()
   for index, trial in trials {
     total.add(trial) catch problem { fail BadTrial { index, problem } }
@@ -89,3 +116,21 @@ pub fn tally(trials: [Trial]) -> Tally fails BadTrial {
 
   total
 }
+
+// The claims above are written in these terms.
+
+pub spec fn Trial.is_valid(self) -> Bool {
+  every position in @chosen { 0 <= position < @owners.size }
+}
+
+pub spec fn Trial.earns(self, owner: Owner, position: Int) -> Bool {
+  @owners.get(position) == owner and @chosen.has(position)
+}
+
+// How many of this owner's items were chosen.
+pub spec fn Trial.chosen_from(self, owner: Owner) -> Int {
+  range_list(0, @owners.size).count(at => @earns(owner, at))
+}
+
+// How far ranking `a` is ahead.
+pub spec fn Trial.lead(self) -> Int { @chosen_from(:a) - @chosen_from(:b) }
