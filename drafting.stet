@@ -42,9 +42,47 @@ pub fn blend<Item: Copy, Id: Key>(
   flips: [Bool],
   limit: Size = Size.largest(),
 ) -> Blend<Item> fails OutOfFlips {
+  claim if flips.size >= flips_needed(a.size, b.size, limit) { succeeds }
+  claim if succeeds {
+    result.owners.size == result.items.size and result.items.size <= limit
+  }
+
+  claim if succeeds { has_no_repeats(result.items, identity) }
+
+  // Only the limit can keep an item out.
+  claim if succeeds and result.items.size < limit {
+    not has_items_left(a, result.items, identity) and not has_items_left(b, result.items, identity)
+  }
+
+  // The picks are balanced wherever a person stops reading, if both rankings had items left there.
+  claim if succeeds {
+    every n in 0..=result.items.size {
+      if has_items_left(a, result.items[..n], identity)
+          and has_items_left(b, result.items[..n], identity) {
+        is_balanced(result.owners[..n])
+      }
+    }
+  }
+
   var items = List<Item>(), owners = List<Owner>(), shown = Set<Id>()
   var next_a: Size = 0, next_b: Size = 0, picks_a: Size = 0, picks_b: Size = 0
   while items.size < limit {
+    invariant owners.size == items.size and items.size <= limit
+    invariant every id: Id {
+      shown.has(id) == any item in items { identity(item) == id }
+    }
+
+    invariant has_no_repeats(items, identity)
+    invariant next_a <= a.size and every at in 0..next_a { is_among(a[at], items, identity) }
+    invariant next_b <= b.size and every at in 0..next_b { is_among(b[at], items, identity) }
+    invariant picks_a == owners.count_of(:a) and picks_b == owners.count_of(:b)
+    invariant picks_a <= next_a and picks_b <= next_b and picks_a + picks_b <= items.size
+    invariant every n in 0..=items.size {
+      if has_items_left(a, items[..n], identity) and has_items_left(b, items[..n], identity) {
+        is_balanced(owners[..n])
+      }
+    }
+
     next_a = skip_shown(a, next_a, identity, shown)
     next_b = skip_shown(b, next_b, identity, shown)
     a_has_more = next_a < a.size
@@ -64,6 +102,7 @@ pub fn blend<Item: Copy, Id: Key>(
       and identity(a[next_a]) == identity(b[next_b])
 
     item = if is_from_a { a[next_a] } else { b[next_b] }
+    if is_from_a { next_a += 1 } else { next_b += 1 }
     shown.put(identity(item))
     items.push(item)
     if is_shared {

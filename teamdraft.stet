@@ -5,4 +5,4 @@ pub module
 
 import json { Json }
 
-part drafting, scoring
+part drafting, draft_rules, scoring
