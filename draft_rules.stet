@@ -30,3 +30,62 @@ pub spec fn has_no_repeats<Item: Exact, Id: Exact>(
 pub spec fn is_balanced(owners: [Owner]) -> Bool {
   -1 <= owners.count_of(:a) - owners.count_of(:b) <= 1
 }
+
+pub spec data Draft<Item: Exact> { items: List<Item>, owners: List<Owner> }
+pub spec data NoFlip {}
+
+// The draft after some turns. It keeps no positions or counts, and works each turn out from the
+// list so far.
+pub spec fn drafted<Item: Exact, Id: Exact>(
+  a: [Item],
+  b: [Item],
+  identity: fn(Item) -> Id,
+  flips: [Bool],
+  turns: Int,
+) -> Draft<Item> fails NoFlip {
+  if turns <= 0 { return Draft { items: [], owners: [] } }
+  after_turn(drafted(a, b, identity, flips, turns - 1), a, b, identity, flips)
+}
+
+pub spec fn after_turn<Item: Exact, Id: Exact>(
+  draft: Draft<Item>,
+  a: [Item],
+  b: [Item],
+  identity: fn(Item) -> Id,
+  flips: [Bool],
+) -> Draft<Item> fails NoFlip {
+  match (best_left(a, draft.items, identity), best_left(b, draft.items, identity)) {
+    (none, none) => draft
+    (some(item), none) => with_pick(draft, item, :a)
+    (none, some(item)) => with_pick(draft, item, :b)
+    (some(from_a), some(from_b)) => {
+      turn = whose_turn(draft.owners, flips)
+      is_shared =
+        draft.owners.all(owner => owner == :neither) and identity(from_a) == identity(from_b)
+      with_pick(
+        draft,
+        if turn == :a { from_a } else { from_b },
+        if is_shared { :neither } else { turn },
+      )
+    }
+  }
+}
+
+pub spec fn best_left<Item: Exact, Id: Exact>(
+  ranking: [Item],
+  shown: [Item],
+  identity: fn(Item) -> Id,
+) -> Item? {
+  ranking[try ranking.find_where(item => not is_among(item, shown, identity))]
+}
+
+pub spec fn with_pick<Item: Exact>(draft: Draft<Item>, item: Item, owner: Owner) -> Draft<Item> {
+  Draft { items: draft.items + [item], owners: draft.owners + [owner] }
+}
+
+pub spec fn whose_turn(owners: [Owner], flips: [Bool]) -> Owner fails NoFlip {
+  if owners.count_of(:a) < owners.count_of(:b) { return :a }
+  if owners.count_of(:b) < owners.count_of(:a) { return :b }
+  flip = flips.get(owners.count_of(:a)) else fail NoFlip {}
+  if flip { :a } else { :b }
+}

@@ -42,6 +42,13 @@ pub fn blend<Item: Copy, Id: Key>(
   flips: [Bool],
   limit: Size = Size.largest(),
 ) -> Blend<Item> fails OutOfFlips {
+  spec expected = drafted(a, b, identity, flips, limit)
+
+  claim succeeds == (expected succeeds)
+  claim if succeeds {
+    identical(result.items, expected.items) and result.owners == expected.owners
+  }
+
   claim if flips.size >= flips_needed(a.size, b.size, limit) { succeeds }
   claim if succeeds {
     result.owners.size == result.items.size and result.items.size <= limit
@@ -67,6 +74,9 @@ pub fn blend<Item: Copy, Id: Key>(
   var items = List<Item>(), owners = List<Owner>(), shown = Set<Id>()
   var next_a: Size = 0, next_b: Size = 0, picks_a: Size = 0, picks_b: Size = 0
   while items.size < limit {
+    invariant drafted(a, b, identity, flips, items.size) returns so_far
+      and identical(items, so_far.items)
+      and owners == so_far.owners
     invariant owners.size == items.size and items.size <= limit
     invariant every id: Id {
       shown.has(id) == any item in items { identity(item) == id }
@@ -87,6 +97,8 @@ pub fn blend<Item: Copy, Id: Key>(
     next_b = skip_shown(b, next_b, identity, shown)
     a_has_more = next_a < a.size
     b_has_more = next_b < b.size
+    prove identical(best_left(a, items, identity), a.get(next_a))
+    prove identical(best_left(b, items, identity), b.get(next_b))
     if not a_has_more and not b_has_more { break }
 
     is_from_a = if a_has_more and b_has_more {
@@ -95,6 +107,7 @@ pub fn blend<Item: Copy, Id: Key>(
       a_has_more
     }
 
+    prove (picks_a == 0 and picks_b == 0) == owners.all(owner => owner == :neither)
     is_shared = picks_a == 0
       and picks_b == 0
       and a_has_more

@@ -5,4 +5,4 @@ pub module
 
 import json { Json }
 
-part drafting, draft_rules, scoring
+part drafting, draft_rules, scoring, proofs/drafting
