@@ -1,6 +1,6 @@
 // This file is only here for its proofs, and the package's users can't import it.
 
-import ./teamdraft { Blend, Owner, Trial, blend, drafted, has_items_left, is_among }
+import ./teamdraft { Blend, Owner, Trial, best_left, blend, drafted, has_items_left, is_among }
 
 // Two hits can have the same identity and still differ.
 pub data Hit { page: Int, version: Int }
@@ -47,6 +47,31 @@ pub proof fn mirrored_owners_mirror_the_credit(trial: Trial, swapped: Trial) {
   }
 }
 
+pub spec fn open_alike(a: [Hit], b: [Hit], size: Int) -> Bool {
+  0 <= size <= min(a.size, b.size) and every at in 0..size { a[at].page == b[at].page }
+}
+
+// However long the opening that the rankings share, neither owns an item of it.
+pub proof fn shared_opening_has_no_owner(
+  a: [Hit],
+  b: [Hit],
+  size: Size,
+  flips: [Bool],
+  limit: Size,
+) {
+  require open_alike(a, b, size)
+
+  claim if blend(a, b, page_of, flips, limit) returns blended {
+    every at, hit in blended.items {
+      if is_among(hit, a[..size], page_of) { blended.owners[at] == :neither }
+    }
+  }
+
+  opening_comes_first(a, b, size, flips, limit)
+}
+
+// The rest are steps toward those laws.
+
 proof fn drafts_mirror(a: [Hit], b: [Hit], flips: [Bool], opposite: [Bool], turns: Int) {
   require opposite == flips.map(flip => not flip)
 
@@ -65,4 +90,33 @@ proof fn drafts_mirror(a: [Hit], b: [Hit], flips: [Bool], opposite: [Bool], turn
 proof fn counts_mirror(owners: [Owner]) {
   claim owners.map(mirrored).count_of(:a) == owners.count_of(:b)
   claim owners.map(mirrored).count_of(:b) == owners.count_of(:a)
+}
+
+proof fn opening_comes_first(a: [Hit], b: [Hit], size: Size, flips: [Bool], turns: Int) {
+  require open_alike(a, b, size)
+
+  claim if drafted(a, b, page_of, flips, turns) returns draft {
+    draft.owners.size == draft.items.size and every at, hit in draft.items {
+      if is_among(hit, a[..size], page_of) or has_items_left(a[..size], draft.items, page_of) {
+        draft.owners[at] == :neither
+      }
+    }
+  }
+
+  if turns > 0 {
+    opening_comes_first(a, b, size, flips, turns - 1)
+    if drafted(a, b, page_of, flips, turns - 1) returns before {
+      agree_in_opening(a, b, size, before.items)
+    }
+  }
+}
+
+proof fn agree_in_opening(a: [Hit], b: [Hit], size: Size, shown: [Hit]) {
+  require open_alike(a, b, size)
+
+  claim if has_items_left(a[..size], shown, page_of) {
+    best_left(a, shown, page_of) is some(from_a)
+      and best_left(b, shown, page_of) is some(from_b)
+      and from_a.page == from_b.page
+  }
 }
