@@ -44,6 +44,7 @@ pub fn blend<Item: Copy, Id: Key>(
 ) -> Blend<Item> fails OutOfFlips {
   spec expected = drafted(a, b, identity, flips, limit)
 
+  claim terminates
   claim succeeds == (expected succeeds)
   claim if succeeds {
     identical(result.items, expected.items) and result.owners == expected.owners
@@ -97,6 +98,8 @@ pub fn blend<Item: Copy, Id: Key>(
     next_b = skip_shown(b, next_b, identity, shown)
     a_has_more = next_a < a.size
     b_has_more = next_b < b.size
+    prove every at in 0..next_a { is_among(a[at], items, identity) }
+    prove every at in 0..next_b { is_among(b[at], items, identity) }
     prove identical(best_left(a, items, identity), a.get(next_a))
     prove identical(best_left(b, items, identity), b.get(next_b))
     if not a_has_more and not b_has_more { break }
@@ -139,6 +142,9 @@ fn skip_shown<Item, Id: Key>(
   identity: pure fn(Item) -> Id,
   shown: Set<Id>,
 ) -> Size {
+  claim start <= result <= max(start, ranking.size)
+  claim every at in start..result { shown.has(identity(ranking[at])) }
+
   var at = start
   while at < ranking.size and shown.has(identity(ranking[at])) { at += 1 }
   at
