@@ -86,3 +86,18 @@ test "items and identities may be borrowed text" {
   b = "pot tea".words().list()
   expect blend(a, b, word => word, [false, true]).items == ["pot", "tea", "mug"]
 }
+
+test "a short list doesn't read the rest of long rankings" {
+  a = List.filled_by(1000, i => 2 * i)
+  b = List.filled_by(1000, i => 2 * i + 1)
+  blended = blend(a, b, n => if n < 10 { n } else { panic("read too far") }, [true, true], limit: 4)
+  expect blended.items == [0, 1, 2, 3]
+}
+
+test "long rankings in opposite orders meet in the middle" {
+  size = 200_000
+  a = List.filled_by(size, i => i)
+  blended = blend(a, a.reversed(), n => n, List.filled(size / 2, true))
+  expect blended.items
+    == List.filled_by(size, at => if at % 2 == 0 { at / 2 } else { size - 1 - at / 2 })
+}
