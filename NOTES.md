@@ -18,3 +18,10 @@
 5. Swapping the rankings and the flips gives the same list with the credit mirrored.
 6. A trial goes to the ranking that picked more of the chosen items, and each trial is counted once,
    as a win, a loss or a tie.
+
+## Other rules
+- An item that a ranking repeats counts at its first place. The repeat costs no turn, and doesn't end
+  the shared opening.
+- If the rankings hold different versions of one item, the picker's is shown. In the shared opening,
+  it's the version of the ranking that the first flip favors, so even identical rankings need a flip.
+- No flips are used once a ranking has run out.
