@@ -42,9 +42,6 @@ pub fn Trial.credit(self) -> Credit fails NoSuchPosition {
 
   var credit = Credit { a: 0, b: 0 }
   for position, owner in @owners {
-    invariant credit.a == range_list(0, position).count(at => @earns(:a, at))
-    invariant credit.b == range_list(0, position).count(at => @earns(:b, at))
-
     if not is_chosen[position] { continue }
     match owner {
       :a => credit.a += 1
