@@ -17,7 +17,7 @@
 4. Items in an opening stretch that the rankings share earn credit for neither.
 5. Swapping the rankings and the flips gives the same list with the credit mirrored.
 6. A trial goes to the ranking that picked more of the chosen items, and each trial is counted once,
-   as a win, a loss or a tie.
+   as a win, a loss or a tie. That holds when tallies are merged too.
 
 ## Other rules
 - An item that a ranking repeats counts at its first place. The repeat costs no turn, and doesn't end

@@ -43,7 +43,8 @@ The rankings are called `a` and `b`. **Wins and losses are `a`'s.**
 | `trial.credit()` | Counts the chosen items that each ranking picked. An item that's chosen twice counts once. Fails with `NoSuchPosition` if a position isn't in the list. |
 | `trial.outcome()` | Returns `:win`, `:loss` or `:tie`, by which ranking has more credit. Choosing nothing is a tie. |
 | `tally(trials)` | Returns a `Tally` of `wins`, `losses` and `ties`. Fails with `BadTrial`, which says which trial had a bad position. |
-| `Tally.new()`, `add(trial)`, `merge(other)` | Count trials as they come, and combine counts. |
+| `Tally.new()`, `add(trial)` | Count trials as they come. |
+| `merge(other)` | Adds another tally's counts. Fails with `TallyFull`, and changes nothing, if a count would pass 2^56. |
 
 `Owner`, `Trial` and `Tally` can be written and read as JSON, so trials can be logged now and scored
 later. A trial looks like `{"owners":["neither","b","a"],"chosen":[2]}`.
@@ -76,7 +77,7 @@ rankings is cheap.
 `blend` is generic, and its proofs are checked for the records with an Int identity in
 [proved.stet](proved.stet). Other types of item and identity are tested.
 
-`merge`, JSON, the details in failures, and that a short list reads little of long rankings are only
+JSON, the details in failures, and that a short list reads little of long rankings are only
 tested. The tests also compare `blend` with a plain model, and check that choosing by position alone
 favors neither of two orders of the same items. That a limit isn't negative, and that a tally's
 counts stay within 2^56, is checked at run time.

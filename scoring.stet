@@ -67,6 +67,14 @@ pub fn Trial.outcome(self) -> Outcome fails NoSuchPosition {
 // The outcomes of many trials, for ranking `a`.
 pub data Tally is Json { wins: Size, losses: Size, ties: Size }
 
+// A count would pass 2^56, which in practice means that a damaged tally was read from a log.
+// Stopping at the limit would drop trials without saying so.
+pub data TallyFull {}
+
+TallyFull is Shown {
+  fn text(self) -> Text { "a tally can't hold more than 2^56 wins, losses or ties" }
+}
+
 pub fn Tally.new() -> Tally { Tally { wins: 0, losses: 0, ties: 0 } }
 
 // Counts one more trial. One that's refused changes nothing.
@@ -83,8 +91,24 @@ pub fn Tally.add(edit self, trial: Trial) fails NoSuchPosition {
   }
 }
 
-// Adds the trials that were counted elsewhere, such as on another server or another day.
-pub fn Tally.merge(edit self, other: Tally) {
+// Adds the trials that were counted elsewhere, such as on another server or another day. A merge
+// that's refused changes nothing.
+pub fn Tally.merge(edit self, other: Tally) fails TallyFull {
+  claim succeeds == (old self).has_room_for(other.wins, other.losses, other.ties)
+  claim if succeeds {
+    @wins == old @wins + other.wins
+      and @losses == old @losses + other.losses
+      and @ties == old @ties + other.ties
+  }
+
+  claim if fails { self == old self }
+
+  if other.wins > Size.largest() - @wins
+      or other.losses > Size.largest() - @losses
+      or other.ties > Size.largest() - @ties {
+    fail TallyFull {}
+  }
+
   @wins += other.wins
   @losses += other.losses
   @ties += other.ties
@@ -131,3 +155,7 @@ pub spec fn Trial.chosen_from(self, owner: Owner) -> Int {
 
 // How far ranking `a` is ahead.
 pub spec fn Trial.lead(self) -> Int { @chosen_from(:a) - @chosen_from(:b) }
+
+pub spec fn Tally.has_room_for(self, wins: Int, losses: Int, ties: Int) -> Bool {
+  @wins + wins <= 1 << 56 and @losses + losses <= 1 << 56 and @ties + ties <= 1 << 56
+}
