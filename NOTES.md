@@ -18,6 +18,8 @@
 5. Swapping the rankings and the flips gives the same list with the credit mirrored.
 6. A trial goes to the ranking that picked more of the chosen items, and each trial is counted once,
    as a win, a loss or a tie. That holds when tallies are merged too.
+7. No trial or tally, whatever it holds, stops the caller's program. One that can't be counted is
+   refused, and changes nothing.
 
 ## Other rules
 - An item that a ranking repeats counts at its first place. The repeat costs no turn, and doesn't end

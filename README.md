@@ -43,7 +43,7 @@ The rankings are called `a` and `b`. **Wins and losses are `a`'s.**
 | `trial.credit()` | Counts the chosen items that each ranking picked. An item that's chosen twice counts once. Fails with `NoSuchPosition` if a position isn't in the list. |
 | `trial.outcome()` | Returns `:win`, `:loss` or `:tie`, by which ranking has more credit. Choosing nothing is a tie. |
 | `tally(trials)` | Returns a `Tally` of `wins`, `losses` and `ties`. Fails with `BadTrial`, which says which trial had a bad position. |
-| `Tally.new()`, `add(trial)` | Count trials as they come. |
+| `Tally.new()`, `add(trial)` | Count trials as they come. `add` fails with `NoSuchPosition`, or with `TallyFull` as `merge` does. |
 | `merge(other)` | Adds another tally's counts. Fails with `TallyFull`, and changes nothing, if a count would pass 2^56. |
 
 `Owner`, `Trial` and `Tally` can be written and read as JSON, so trials can be logged now and scored
@@ -71,13 +71,12 @@ rankings is cheap.
   mirrored.
 - A blend ends, and doesn't run out of flips if it has as many as `flips_needed` says.
 - A ranking's credit is the number of its items that were chosen, and the one with more wins.
-- `tally` and `add` count each trial once. They refuse a trial exactly when it has a position outside
-  its list, and then `add` changes nothing.
+- `tally`, `add` and `merge` count each trial once. They fail exactly when a trial has a position
+  outside its list or a count would pass 2^56, and then they change nothing.
 
 `blend` is generic, and its proofs are checked for the records with an Int identity in
 [proved.stet](proved.stet). Other types of item and identity are tested.
 
 JSON, the details in failures, and that a short list reads little of long rankings are only
 tested. The tests also compare `blend` with a plain model, and check that choosing by position alone
-favors neither of two orders of the same items. That a limit isn't negative, and that a tally's
-counts stay within 2^56, is checked at run time.
+favors neither of two orders of the same items. That a limit isn't negative is checked at run time.

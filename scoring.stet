@@ -78,17 +78,21 @@ TallyFull is Shown {
 pub fn Tally.new() -> Tally { Tally { wins: 0, losses: 0, ties: 0 } }
 
 // Counts one more trial. One that's refused changes nothing.
-pub fn Tally.add(edit self, trial: Trial) fails NoSuchPosition {
-  claim succeeds == trial.is_valid()
+pub fn Tally.add(edit self, trial: Trial) fails NoSuchPosition | TallyFull {
+  spec has_room =
+    (old self).has_room_for(Int(trial.lead() > 0), Int(trial.lead() < 0), Int(trial.lead() == 0))
+
+  claim succeeds == (trial.is_valid() and has_room)
+  claim (fails NoSuchPosition) == not trial.is_valid()
   claim @wins == old @wins + Int(succeeds and trial.lead() > 0)
   claim @losses == old @losses + Int(succeeds and trial.lead() < 0)
   claim @ties == old @ties + Int(succeeds and trial.lead() == 0)
 
-  match trial.outcome() {
-    :win => @wins += 1
-    :loss => @losses += 1
-    :tie => @ties += 1
-  }
+  @merge(match trial.outcome() {
+    :win => Tally { wins: 1, losses: 0, ties: 0 }
+    :loss => Tally { wins: 0, losses: 1, ties: 0 }
+    :tie => Tally { wins: 0, losses: 0, ties: 1 }
+  })
 }
 
 // Adds the trials that were counted elsewhere, such as on another server or another day. A merge
@@ -121,7 +125,7 @@ BadTrial is Shown {
   fn text(self) -> Text { "trial {@index}: {@problem}" }
 }
 
-// Counts a batch of trials.
+// Counts a batch of trials. No list is long enough to fill a tally.
 pub fn tally(trials: [Trial]) -> Tally fails BadTrial {
   claim succeeds == every trial in trials { trial.is_valid() }
   claim if succeeds { result.wins == trials.count(trial => trial.lead() > 0) }
@@ -132,7 +136,12 @@ pub fn tally(trials: [Trial]) -> Tally fails BadTrial {
 
   var total = Tally.new()
   for index, trial in trials {
-    total.add(trial) catch problem { fail BadTrial { index, problem } }
+    outcome = trial.outcome() catch problem { fail BadTrial { index, problem } }
+    match outcome {
+      :win => total.wins += 1
+      :loss => total.losses += 1
+      :tie => total.ties += 1
+    }
   }
 
   total

@@ -3,6 +3,9 @@
 
 pub module
 
+// Trials and tallies are read from logs, so no value of one may stop the caller's program.
+must not panic
+
 import json { Json }
 
 part drafting, draft_rules, scoring, proofs/drafting

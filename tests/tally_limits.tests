@@ -1,7 +1,7 @@
 // A tally that's read from JSON can hold any counts, however few trials were really run.
 
 import json
-import teamdraft { Outcome, Tally, TallyFull }
+import teamdraft { NoSuchPosition, Outcome, Owner, Tally, TallyFull, Trial }
 
 const largest = 1 << 56
 
@@ -31,6 +31,32 @@ test "a merge can take each count up to the limit, and no further" {
   total.merge(tally_with(outcome, 5))
   expect [total.wins, total.losses, total.ties]
     == Outcome.all.map(counted => if counted == outcome { largest } else { 2 })
+}
+
+fn trial_ending_in(outcome: Outcome) -> Trial {
+  owner: Owner = match outcome {
+    :win => :a
+    :loss => :b
+    :tie => :neither
+  }
+
+  Trial { owners: [owner], chosen: [0] }
+}
+
+test "adding a trial can take each count up to the limit, and no further" {
+  outcome = each(Outcome.all)
+  var total = tally_with(outcome, largest - 1)
+  total.add(trial_ending_in(outcome))
+  expect total.add(trial_ending_in(outcome)) fails TallyFull {}
+  expect total == tally_with(outcome, largest)
+}
+
+test "one full count doesn't stop the others, or hide a bad position" {
+  var total = tally_with(:loss, largest)
+  total.add(trial_ending_in(:win))
+  total.add(trial_ending_in(:tie))
+  expect total.add(Trial { owners: [:b], chosen: [0, 1] }) fails NoSuchPosition { position: 1, .. }
+  expect total == Tally { wins: 2, losses: largest, ties: 2 }
 }
 
 test "a logged tally is refused if a count is impossible or missing" {
