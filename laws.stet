@@ -1,0 +1,140 @@
+// Rules that span several calls. This file is only here for its proofs, and proved.stet names the
+// types that they're checked for.
+
+import ./teamdraft { Owner, Trial, best_left, blend, drafted, has_items_left, is_among }
+
+pub spec fn mirrored(owner: Owner) -> Owner {
+  match owner {
+    :a => :b
+    :b => :a
+    :neither => :neither
+  }
+}
+
+// Swapping the rankings and the flips gives the same list, with the owners mirrored.
+pub proof fn swapping_mirrors_the_owners<Item: Copy, Id: Key>(
+  a: [Item],
+  b: [Item],
+  identity: pure fn(Item) -> Id,
+  flips: [Bool],
+  opposite: [Bool],
+  limit: Size,
+) {
+  require opposite == flips.map(flip => not flip)
+
+  claim if blend(a, b, identity, flips, limit) returns blended {
+    identical(blend(b, a, identity, opposite, limit).items, blended.items)
+      and blend(b, a, identity, opposite, limit).owners == blended.owners.map(mirrored)
+  }
+
+  drafts_mirror(a, b, identity, flips, opposite, limit)
+}
+
+// So the same choices earn each ranking what the other had.
+pub proof fn mirrored_owners_mirror_the_credit(trial: Trial, swapped: Trial) {
+  require swapped.owners == trial.owners.map(mirrored) and swapped.chosen == trial.chosen
+
+  claim if trial.credit() returns credit {
+    swapped.credit().a == credit.b and swapped.credit().b == credit.a
+  }
+}
+
+pub spec fn open_alike<Item: Exact, Id: Exact>(
+  a: [Item],
+  b: [Item],
+  identity: fn(Item) -> Id,
+  size: Int,
+) -> Bool {
+  0 <= size <= min(a.size, b.size) and every at in 0..size { identity(a[at]) == identity(b[at]) }
+}
+
+// However long the opening that the rankings share, neither owns an item of it.
+pub proof fn shared_opening_has_no_owner<Item: Copy, Id: Key>(
+  a: [Item],
+  b: [Item],
+  identity: pure fn(Item) -> Id,
+  size: Size,
+  flips: [Bool],
+  limit: Size,
+) {
+  require open_alike(a, b, identity, size)
+
+  claim if blend(a, b, identity, flips, limit) returns blended {
+    every at, item in blended.items {
+      if is_among(item, a[..size], identity) { blended.owners[at] == :neither }
+    }
+  }
+
+  opening_comes_first(a, b, identity, size, flips, limit)
+}
+
+// The rest are steps toward those laws.
+
+proof fn drafts_mirror<Item: Exact, Id: Exact>(
+  a: [Item],
+  b: [Item],
+  identity: fn(Item) -> Id,
+  flips: [Bool],
+  opposite: [Bool],
+  turns: Int,
+) {
+  require opposite == flips.map(flip => not flip)
+
+  claim if drafted(a, b, identity, flips, turns) returns draft {
+    drafted(b, a, identity, opposite, turns) returns swapped
+      and identical(swapped.items, draft.items)
+      and swapped.owners == draft.owners.map(mirrored)
+  }
+
+  if turns > 0 {
+    drafts_mirror(a, b, identity, flips, opposite, turns - 1)
+    if drafted(a, b, identity, flips, turns - 1) returns before { counts_mirror(before.owners) }
+  }
+}
+
+proof fn counts_mirror(owners: [Owner]) {
+  claim owners.map(mirrored).count_of(:a) == owners.count_of(:b)
+  claim owners.map(mirrored).count_of(:b) == owners.count_of(:a)
+}
+
+proof fn opening_comes_first<Item: Exact, Id: Exact>(
+  a: [Item],
+  b: [Item],
+  identity: fn(Item) -> Id,
+  size: Size,
+  flips: [Bool],
+  turns: Int,
+) {
+  require open_alike(a, b, identity, size)
+
+  claim if drafted(a, b, identity, flips, turns) returns draft {
+    draft.owners.size == draft.items.size and every at, item in draft.items {
+      if is_among(item, a[..size], identity) or has_items_left(a[..size], draft.items, identity) {
+        draft.owners[at] == :neither
+      }
+    }
+  }
+
+  if turns > 0 {
+    opening_comes_first(a, b, identity, size, flips, turns - 1)
+    if drafted(a, b, identity, flips, turns - 1) returns before {
+      agree_in_opening(a, b, identity, size, before.items)
+    }
+  }
+}
+
+proof fn agree_in_opening<Item: Exact, Id: Exact>(
+  a: [Item],
+  b: [Item],
+  identity: fn(Item) -> Id,
+  size: Size,
+  shown: [Item],
+) {
+  require open_alike(a, b, identity, size)
+
+  claim if has_items_left(a[..size], shown, identity) {
+    best_left(a, shown, identity) is some(from_a)
+      and best_left(b, shown, identity) is some(from_b)
+      and identity(from_a) == identity(from_b)
+  }
+}
