@@ -70,7 +70,7 @@ pub proof fn shared_opening_has_no_owner<Item: Copy, Id: Key>(
 
 // The rest are steps toward those laws.
 
-proof fn drafts_mirror<Item: Exact, Id: Exact>(
+pub proof fn drafts_mirror<Item: Exact, Id: Exact>(
   a: [Item],
   b: [Item],
   identity: fn(Item) -> Id,

@@ -1,6 +1,7 @@
 // A generic function or law is only proved for the types and the closures that it's called with, so
 // this file calls each with an Int, a Text and a Str for an identity. Users can't import it.
 
+import ./experiment
 import ./laws
 import ./teamdraft { Blend, blend }
 
@@ -36,4 +37,5 @@ proof fn cite_laws<Item: Copy, Id: Key>(
 ) {
   laws.swapping_mirrors_the_owners(a, b, identity, flips, flips.map(flip => not flip), limit)
   laws.shared_opening_has_no_owner(a, b, identity, 0, flips, limit)
+  experiment.swapping_mirrors_the_tally<Item, Id>([], [], identity)
 }

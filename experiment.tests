@@ -1,0 +1,31 @@
+fn searching(a: Str, b: Str, flips: [Bool], chosen: [Int]) -> Search<Text> {
+  Search {
+    a: a.words().map(word => "/{word}"),
+    b: b.words().map(word => "/{word}"),
+    flips,
+    limit: 4,
+    chosen,
+  }
+}
+
+fn sample_searches() -> List<Search<Text>> {
+  [
+    searching("tea green pots", "tea towels green", [false, true], [2]),  // a picked /green.
+    searching("tea mug", "mug tea", [true], [0, 0]),                      // a picked /tea.
+    searching("tea", "tea pots", [true], [0, 1]),                         // b picked /pots.
+    searching("tea tea mug pots", "tea mug tea jars", [true], [1]),       // /mug is in the opening.
+  ]
+}
+
+test "swapping the rankings and the flips exchanges the wins and the losses" {
+  searches = sample_searches()
+  swapped = searches.map(search => Search {
+    ..search,
+    a: search.b,
+    b: search.a,
+    flips: search.flips.map(flip => not flip),
+  })
+
+  expect run(searches, url => url) == Tally { wins: 2, losses: 1, ties: 1 }
+  expect run(swapped, url => url) == Tally { wins: 1, losses: 2, ties: 1 }
+}
