@@ -2,7 +2,7 @@
 // laws.stet, this is only here for its proofs.
 
 import ./laws { mirrored }
-import ./teamdraft { Outcome, Owner, Tally, Trial, blend, drafted, tally }
+import ./teamdraft { Outcome, Owner, Tally, Trial, best_left, blend, drafted, is_among, tally }
 
 // All that goes into one trial.
 pub data Search<Item> {
@@ -84,6 +84,78 @@ pub proof fn swapping_mirrors_the_tally<Item: Copy, Id: Key>(
   }
 }
 
+// The ranking starts with these items, in this order, once its repeats are passed over.
+pub spec fn opens_with<Item: Exact, Id: Exact>(
+  ranking: [Item],
+  opening: [Item],
+  identity: fn(Item) -> Id,
+) -> Bool {
+  every at in 0..opening.size {
+    best_left(ranking, opening[..at], identity) is some(item)
+      and identity(item) == identity(opening[at])
+  }
+}
+
+pub spec fn shares<Item, Id: Exact>(
+  search: Search<Item>,
+  opening: [Item],
+  identity: fn(Item) -> Id,
+) -> Bool {
+  opens_with(search.a, opening, identity)
+    and opens_with(search.b, opening, identity)
+    and opening.size <= search.limit
+}
+
+// The searches differ only in which of the first `size` positions were chosen.
+pub spec fn differ_within<Item>(search: Search<Item>, other: Search<Item>, size: Int) -> Bool {
+  identical(other, Search { ..search, chosen: other.chosen })
+    and (every at in search.chosen { 0 <= at < size or other.chosen.has(at) })
+    and (every at in other.chosen { 0 <= at < size or search.chosen.has(at) })
+}
+
+// Whatever people choose in the openings that the rankings share, the tally is the same.
+pub proof fn openings_never_change_the_tally<Item: Copy, Id: Key>(
+  searches: [Search<Item>],
+  others: [Search<Item>],
+  openings: [List<Item>],
+  identity: pure fn(Item) -> Id,
+) {
+  require others.size == searches.size and openings.size == searches.size
+  require every at in 0..searches.size {
+    shares(searches[at], openings[at], identity)
+      and differ_within(searches[at], others[at], openings[at].size)
+  }
+
+  claim if run(searches, identity) returns total { run(others, identity) == total }
+
+  prove every at in 0..searches.size {
+    outcome_of(searches[at], identity) == outcome_of(others[at], identity)
+  } by {
+    opening_never_changes_the_outcome(searches[at], others[at], openings[at], identity)
+  }
+}
+
+// If people only choose from those openings, every trial is a tie.
+pub proof fn openings_alone_give_ties<Item: Copy, Id: Key>(
+  searches: [Search<Item>],
+  openings: [List<Item>],
+  identity: pure fn(Item) -> Id,
+) {
+  require openings.size == searches.size
+  require every at, search in searches {
+    shares(search, openings[at], identity)
+      and search.chosen.all(position => position < openings[at].size)
+  }
+
+  claim if run(searches, identity) returns total {
+    total == Tally { wins: 0, losses: 0, ties: searches.size }
+  }
+
+  prove every at, search in searches { (outcome_of(search, identity) else :tie) == :tie } by {
+    opening_alone_gives_a_tie(search, openings[at], identity)
+  }
+}
+
 // The rest are steps toward those laws.
 
 spec fn are_opposite(one: Outcome?, other: Outcome?) -> Bool {
@@ -103,4 +175,73 @@ proof fn outcomes_mirror<Item, Id: Exact>(
 
   laws.drafts_mirror(search.a, search.b, identity, search.flips, swapped.flips, search.limit)
   laws.drafts_mirror(search.b, search.a, identity, swapped.flips, search.flips, search.limit)
+}
+
+proof fn opening_never_changes_the_outcome<Item, Id: Exact>(
+  search: Search<Item>,
+  other: Search<Item>,
+  opening: [Item],
+  identity: fn(Item) -> Id,
+) {
+  require shares(search, opening, identity) and differ_within(search, other, opening.size)
+
+  claim outcome_of(search, identity) == outcome_of(other, identity)
+
+  draft_starts_with_the_opening(search.a, search.b, opening, identity, search.flips, search.limit)
+}
+
+proof fn opening_alone_gives_a_tie<Item, Id: Exact>(
+  search: Search<Item>,
+  opening: [Item],
+  identity: fn(Item) -> Id,
+) {
+  require shares(search, opening, identity)
+    and search.chosen.all(position => position < opening.size)
+
+  claim (outcome_of(search, identity) else :tie) == :tie
+
+  draft_starts_with_the_opening(search.a, search.b, opening, identity, search.flips, search.limit)
+}
+
+proof fn draft_starts_with_the_opening<Item: Exact, Id: Exact>(
+  a: [Item],
+  b: [Item],
+  opening: [Item],
+  identity: fn(Item) -> Id,
+  flips: [Bool],
+  turns: Int,
+) {
+  require opens_with(a, opening, identity) and opens_with(b, opening, identity) and turns >= 0
+
+  claim if drafted(a, b, identity, flips, turns) returns draft {
+    draft.owners.size == draft.items.size
+      and min(turns, opening.size) <= draft.items.size <= turns
+      and every at in 0..min(turns, opening.size) {
+        identity(draft.items[at]) == identity(opening[at]) and draft.owners[at] == :neither
+      }
+  }
+
+  if turns > 0 {
+    draft_starts_with_the_opening(a, b, opening, identity, flips, turns - 1)
+    if turns <= opening.size and drafted(a, b, identity, flips, turns - 1) returns before {
+      versions_are_ignored(a, before.items, opening[..turns - 1], identity)
+      versions_are_ignored(b, before.items, opening[..turns - 1], identity)
+    }
+  }
+}
+
+proof fn versions_are_ignored<Item: Exact, Id: Exact>(
+  ranking: [Item],
+  shown: [Item],
+  alike: [Item],
+  identity: fn(Item) -> Id,
+) {
+  require alike.size == shown.size
+  require every at in 0..shown.size { identity(shown[at]) == identity(alike[at]) }
+
+  claim identical(best_left(ranking, shown, identity), best_left(ranking, alike, identity))
+
+  prove every item in ranking {
+    is_among(item, shown, identity) == is_among(item, alike, identity)
+  }
 }

@@ -29,3 +29,13 @@ test "swapping the rankings and the flips exchanges the wins and the losses" {
   expect run(searches, url => url) == Tally { wins: 2, losses: 1, ties: 1 }
   expect run(swapped, url => url) == Tally { wins: 1, losses: 2, ties: 1 }
 }
+
+test "choices in a shared opening change nothing, even if a ranking repeats part of it" {
+  habit = each(0..4)
+  in_opening = [0, 1].filter(position => ((habit >> position) & 1) == 1)
+  later: List<List<Int>> = [[2], [2], [3], [], [2, 3], []]
+  searches = later.map(
+    chosen => searching("tea tea mug pots", "tea mug tea jars", [true], in_opening + chosen)
+  )
+  expect run(searches, url => url) == Tally { wins: 2, losses: 1, ties: 3 }
+}
