@@ -1,7 +1,9 @@
 // Rules that span several calls. This file is only here for its proofs, and proved.stet names the
 // types that they're checked for.
 
-import ./teamdraft { Owner, Trial, best_left, blend, drafted, has_items_left, is_among }
+import ./teamdraft {
+  Owner, Tally, Trial, best_left, blend, drafted, has_items_left, is_among, tally,
+}
 
 pub spec fn mirrored(owner: Owner) -> Owner {
   match owner {
@@ -66,6 +68,18 @@ pub proof fn shared_opening_has_no_owner<Item: Copy, Id: Key>(
   }
 
   opening_comes_first(a, b, identity, size, flips, limit)
+}
+
+// Wherever a batch is split, tallying the parts and merging them gives the tally of the whole.
+pub fn tally_in_parts(trials: [Trial], split: Size) -> Tally {
+  require split <= trials.size
+
+  claim succeeds == (tally(trials) succeeds)
+  claim if succeeds { result == tally(trials) }
+
+  var total = tally(trials[..split])
+  total.merge(tally(trials[split..]))
+  total
 }
 
 // The rest are steps toward those laws.

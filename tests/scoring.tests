@@ -43,6 +43,12 @@ test "each trial counts once, however wide its margin" {
   expect merged == tally(trials)
 }
 
+test "a tally that's merged with itself doubles" {
+  var total = Tally { wins: 1, losses: 2, ties: 3 }
+  total.merge(total)
+  expect total == Tally { wins: 2, losses: 4, ties: 6 }
+}
+
 test "a refused trial leaves the tally as it was" {
   var total = tally([choosing([1])])
   expect total.add(choosing([2, 9])) fails NoSuchPosition { .. }
