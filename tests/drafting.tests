@@ -101,3 +101,11 @@ test "long rankings in opposite orders meet in the middle" {
   expect blended.items
     == List.filled_by(size, at => if at % 2 == 0 { at / 2 } else { size - 1 - at / 2 })
 }
+
+test "long rankings of URLs in opposite orders meet in the middle" {
+  size = 200_000
+  a = List.filled_by(size, i => "/pages/{i}")
+  blended = blend(a, a.reversed(), url => url, List.filled(size / 2, false))
+  expect blended.items
+    == List.filled_by(size, at => a[if at % 2 == 1 { at / 2 } else { size - 1 - at / 2 }])
+}

@@ -6,6 +6,29 @@ import teamdraft { Blend, Owner, Tally, Trial, blend, flips_needed }
 type Page = Int where 0 <= it <= 7
 data Hit { page: Page, version: u8 }
 
+// Each page's URL. They all differ, though a careless comparison would confuse some.
+const urls: List<Text> = [
+  "",
+  "/tea",
+  "/Tea",
+  "/tea ",
+  "/caf\u{e9}",
+  "/cafe\u{301}",
+  "/guides".repeat(40) + "/1",
+  "/guides".repeat(40) + "/2",
+]
+
+// A hit as a user would hold it. Its versions share a `url`, and each has its own `tracked_url`.
+data Link { url: Text, tracked_url: Text, hit: Hit }
+
+fn links_to(hits: [Hit]) -> List<Link> {
+  hits.map(hit => Link {
+    url: urls[hit.page],
+    tracked_url: "{urls[hit.page]}?from={hit.version}",
+    hit,
+  })
+}
+
 // Each ranking holds just the hits that it has left.
 type Model { a: List<Hit>, b: List<Hit>, picks: List<(Hit, Owner)> = [] }
 
@@ -43,6 +66,18 @@ fn low_bits(bits: Int, count: Size) -> List<Bool> {
   List.filled_by(count, i => i < 8 and ((bits >> i) & 1) == 1)
 }
 
+// Matches items by a number, a text, a part that's borrowed from a text, and a tuple.
+fn expect_to_match_model(a: [Hit], b: [Hit], flips: [Bool], limit: Size = Size.largest()) {
+  modeled = model_blend(a, b, flips, limit)
+  expect blend(a, b, hit => hit.page, flips, limit) == modeled
+
+  (links_a, links_b) = (links_to(a), links_to(b))
+  expected = Blend { items: links_to(modeled.items), owners: modeled.owners }
+  expect blend(links_a, links_b, link => link.url, flips, limit) == expected
+  expect blend(links_a, links_b, link => link.tracked_url.cut('?').0, flips, limit) == expected
+  expect blend(links_a, links_b, link => (link.url.size, link.url), flips, limit) == expected
+}
+
 test "a blend matches the model" (
   opening: [Page],
   rest_a: [Hit],
@@ -53,7 +88,28 @@ test "a blend matches the model" (
   a = opening.map(page => Hit { page, version: 1 }) + rest_a
   b = opening.map(page => Hit { page, version: 2 }) + rest_b
   flips = low_bits(bits, flips_needed(a.size, b.size, limit))
-  expect blend(a, b, hit => hit.page, flips, limit) == model_blend(a, b, flips, limit)
+  expect_to_match_model(a, b, flips, limit)
+}
+
+test "a blend of any texts matches the model" (
+  texts: [Text; 8],
+  pages_a: [Page],
+  pages_b: [Page],
+  bits: u8,
+) {
+  // Equal texts are one page to the model.
+  pages = texts.map(text => texts.find(text) else panic("it came from this list"))
+  a = pages_a.map(page => Hit { page: pages[page], version: 1 })
+  b = pages_b.map(page => Hit { page: pages[page], version: 2 })
+  flips = low_bits(bits, flips_needed(a.size, b.size))
+  modeled = model_blend(a, b, flips, Size.largest())
+
+  expect blend(
+    pages_a.map(page => texts[page]),
+    pages_b.map(page => texts[page]),
+    text => text,
+    flips,
+  ) == Blend { items: modeled.items.map(hit => texts[hit.page]), owners: modeled.owners }
 }
 
 // Every ranking of up to three hits from four pages, including those with repeats.
@@ -73,7 +129,7 @@ test "every small blend matches the model" {
     for b in rankings_b {
       for bits in 0..8 {
         flips = low_bits(bits, flips_needed(a.size, b.size))
-        expect blend(a, b, hit => hit.page, flips) == model_blend(a, b, flips, 6)
+        expect_to_match_model(a, b, flips)
       }
     }
   }
