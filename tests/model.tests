@@ -1,5 +1,6 @@
 // Compares the package with a slow draft that's played a round at a time, as the spec tells it.
 
+import json
 import teamdraft { Blend, Owner, Tally, Trial, blend, flips_needed }
 
 // With few pages, generated rankings often overlap and repeat themselves.
@@ -147,4 +148,47 @@ test "someone who chooses by position alone favors neither of two orders of the 
   }
 
   expect total.wins == total.losses
+}
+
+// One person's search. The bits of `habit` say which positions they choose.
+data Visit {
+  opening: List<Hit>,
+  a: List<Hit>,
+  b: List<Hit>,
+  bits: u8,
+  limit: u8,
+  habit: u8,
+  ends_the_day: Bool,
+}
+
+test "visits that are blended by URL, logged and merged each day give the model's tally" (
+  visits: [Visit],
+) {
+  var total = Tally.new(), today = Tally.new(), leads = List<Int>()
+  for visit in visits {
+    (a, b) = (visit.opening + visit.a, visit.opening + visit.b)
+    flips = low_bits(visit.bits, flips_needed(a.size, b.size, visit.limit))
+    var chosen = List<Int>(), lead = 0
+    for position, owner in model_blend(a, b, flips, visit.limit).owners {
+      if not low_bits(visit.habit, 8)[position] { continue }
+      chosen.push(position)
+      lead += Int(owner == :a) - Int(owner == :b)
+    }
+
+    leads.push(lead)
+
+    owners = blend(links_to(a), links_to(b), link => link.url, flips, visit.limit).owners
+    today.add(json.decode<Trial>(json.encode(Trial { owners, chosen })))
+    if visit.ends_the_day {
+      total.merge(json.decode<Tally>(json.encode(today)))
+      today = Tally.new()
+    }
+  }
+
+  total.merge(today)
+  expect total == Tally {
+    wins: leads.count(lead => lead > 0),
+    losses: leads.count(lead => lead < 0),
+    ties: leads.count(lead => lead == 0),
+  }
 }
