@@ -29,6 +29,8 @@ pub fn Trial.credit(self) -> Credit fails NoSuchPosition {
     result.a == @chosen_from(:a) and result.b == @chosen_from(:b)
   }
 
+  claim if fails NoSuchPosition(problem) { @has_problem(problem) }
+
   var is_chosen = List.filled(@owners.size, false)
   for index, position in @chosen {
     invariant every at in 0..@owners.size { is_chosen[at] == @chosen[..index].has(at) }
@@ -60,6 +62,8 @@ pub fn Trial.outcome(self) -> Outcome fails NoSuchPosition {
     (result == :win) == (@lead() > 0) and (result == :loss) == (@lead() < 0)
   }
 
+  claim if fails NoSuchPosition(problem) { @has_problem(problem) }
+
   credit = @credit()
   if credit.a > credit.b { :win } else if credit.a < credit.b { :loss } else { :tie }
 }
@@ -84,6 +88,7 @@ pub fn Tally.add(edit self, trial: Trial) fails NoSuchPosition | TallyFull {
 
   claim succeeds == (trial.is_valid() and has_room)
   claim (fails NoSuchPosition) == not trial.is_valid()
+  claim if fails NoSuchPosition(problem) { trial.has_problem(problem) }
   claim @wins == old @wins + Int(succeeds and trial.lead() > 0)
   claim @losses == old @losses + Int(succeeds and trial.lead() < 0)
   claim @ties == old @ties + Int(succeeds and trial.lead() == 0)
@@ -134,6 +139,12 @@ pub fn tally(trials: [Trial]) -> Tally fails BadTrial {
   // No trial is dropped, or counted twice.
   claim if succeeds { result.wins + result.losses + result.ties == trials.size }
 
+  claim if fails BadTrial(bad) {
+    bad.index < trials.size
+      and trials[bad.index].has_problem(bad.problem)
+      and every trial in trials[..bad.index] { trial.is_valid() }
+  }
+
   var total = Tally.new()
   for index, trial in trials {
     outcome = trial.outcome() catch problem { fail BadTrial { index, problem } }
@@ -151,6 +162,12 @@ pub fn tally(trials: [Trial]) -> Tally fails BadTrial {
 
 pub spec fn Trial.is_valid(self) -> Bool {
   every position in @chosen { 0 <= position < @owners.size }
+}
+
+pub spec fn Trial.has_problem(self, problem: NoSuchPosition) -> Bool {
+  problem.list_size == @owners.size
+    and @chosen.has(problem.position)
+    and not 0 <= problem.position < @owners.size
 }
 
 pub spec fn Trial.earns(self, owner: Owner, position: Int) -> Bool {
