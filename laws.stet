@@ -70,6 +70,35 @@ pub proof fn shared_opening_has_no_owner<Item: Copy, Id: Key>(
   opening_comes_first(a, b, identity, size, flips, limit)
 }
 
+pub spec fn may_own<Item: Exact, Id: Exact>(
+  owner: Owner,
+  item: Item,
+  a: [Item],
+  b: [Item],
+  identity: fn(Item) -> Id,
+) -> Bool {
+  match owner {
+    :a => is_among(item, a, identity)
+    :b => is_among(item, b, identity)
+    :neither => is_among(item, a, identity) and is_among(item, b, identity)
+  }
+}
+
+// An item that only one ranking offered is never credited to the other, or to neither.
+pub proof fn owners_offered_their_items<Item: Copy, Id: Key>(
+  a: [Item],
+  b: [Item],
+  identity: pure fn(Item) -> Id,
+  flips: [Bool],
+  limit: Size,
+) {
+  claim if blend(a, b, identity, flips, limit) returns blended {
+    every at, item in blended.items { may_own(blended.owners[at], item, a, b, identity) }
+  }
+
+  picks_come_from_their_rankings(a, b, identity, flips, limit)
+}
+
 // Wherever a batch is split, tallying the parts and merging them gives the tally of the whole.
 pub fn tally_in_parts(trials: [Trial], split: Size) -> Tally {
   require split <= trials.size
@@ -150,5 +179,22 @@ proof fn agree_in_opening<Item: Exact, Id: Exact>(
     best_left(a, shown, identity) is some(from_a)
       and best_left(b, shown, identity) is some(from_b)
       and identity(from_a) == identity(from_b)
+  }
+}
+
+proof fn picks_come_from_their_rankings<Item: Exact, Id: Exact>(
+  a: [Item],
+  b: [Item],
+  identity: fn(Item) -> Id,
+  flips: [Bool],
+  turns: Int,
+) {
+  claim if drafted(a, b, identity, flips, turns) returns draft {
+    draft.owners.size == draft.items.size
+      and every at, item in draft.items { may_own(draft.owners[at], item, a, b, identity) }
+  }
+
+  if turns > 0 {
+    picks_come_from_their_rankings(a, b, identity, flips, turns - 1)
   }
 }

@@ -37,6 +37,7 @@ proof fn cite_laws<Item: Copy, Id: Key>(
 ) {
   laws.swapping_mirrors_the_owners(a, b, identity, flips, flips.map(flip => not flip), limit)
   laws.shared_opening_has_no_owner(a, b, identity, 0, flips, limit)
+  laws.owners_offered_their_items(a, b, identity, flips, limit)
   experiment.swapping_mirrors_the_tally<Item, Id>([], [], identity)
   experiment.openings_never_change_the_tally<Item, Id>([], [], [], identity)
   experiment.openings_alone_give_ties<Item, Id>([], [], identity)
