@@ -240,8 +240,4 @@ proof fn versions_are_ignored<Item: Exact, Id: Exact>(
   require every at in 0..shown.size { identity(shown[at]) == identity(alike[at]) }
 
   claim identical(best_left(ranking, shown, identity), best_left(ranking, alike, identity))
-
-  prove every item in ranking {
-    is_among(item, shown, identity) == is_among(item, alike, identity)
-  }
 }
