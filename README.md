@@ -62,21 +62,47 @@ Set's key. The time taken grows with the part of the rankings that's read, so a 
 rankings is cheap.
 
 ## What's proved
+Of one blend ([drafting.stet](drafting.stet), [laws.stet](laws.stet)):
 - No item appears twice, and only the limit can keep an item out of the list.
-- Every item and owner is the one that the draft above calls for.
+- Every item and owner is the one that the draft above calls for, and no ranking owns an item that it
+  didn't offer.
 - At every point in the list where both rankings have items left, their pick counts differ by at
   most one.
-- Items in an opening that the rankings share earn credit for neither.
+- Neither ranking owns an item of an opening that they share.
 - Swapping the rankings and inverting the flips gives the same list, with the owners and the credit
   mirrored.
 - A blend ends, and doesn't run out of flips if it has as many as `flips_needed` says.
+
+Of scoring ([scoring.stet](scoring.stet), [laws.stet](laws.stet)):
 - A ranking's credit is the number of its items that were chosen, and the one with more wins.
 - `tally`, `add` and `merge` count each trial once. They fail exactly when a trial has a position
   outside its list or a count would pass 2^56, and then they change nothing.
+- Splitting a batch in two, tallying the parts and merging them gives the tally of the whole.
+- `NoSuchPosition` names a chosen position that's outside the list, and `BadTrial` names the first
+  trial that has one.
 
-`blend` is generic, and its proofs are checked for the records with an Int identity in
-[proved.stet](proved.stet). Other types of item and identity are tested.
+Of any number of trials, from the rankings and the chosen positions through to the tally
+([experiment.stet](experiment.stet)):
+- Swapping the rankings and inverting the flips exchanges the wins and the losses, and keeps the ties.
+- Choosing more or fewer items of a shared opening never changes the tally. If people choose nothing
+  else, every trial is a tie.
 
-JSON, the details in failures, and that a short list reads little of long rankings are only
-tested. The tests also compare `blend` with a plain model, and check that choosing by position alone
-favors neither of two orders of the same items. That a limit isn't negative is checked at run time.
+The package's own code never panics, though it can run out of memory.
+
+### Where the proofs stop
+`blend` is generic, so all that's proved about it is checked for the one type of item in
+[proved.stet](proved.stet), with an identity that reads a field as an Int, a Text or a borrowed Str.
+Nothing checks that your flips are fair, or that you log each list's owners with the right choices.
+
+These are only tested:
+- Other items and identities, such as a part of a URL or a tuple. The tests compare them with a plain
+  model of the draft, and do the same for whole experiments that match by URL.
+- JSON, including that a tally with an impossible count is refused.
+- The failures' messages, and the count in `OutOfFlips`.
+- That a short list reads little of long rankings, and that `flips_needed` asks for no more than
+  some rankings of those sizes use.
+- That choosing by position alone favors neither of two orders of the same items.
+- The example at the top of this page, in a new project.
+
+That a limit, a size or a count that you supply is between 0 and 2^56 is checked in your own code, at
+run time if the compiler can't prove it.
