@@ -1,0 +1,28 @@
+#!/bin/sh
+# A project that ranks plain ids or URLs can prove a claim of its own from those of `blend`.
+set -eu
+
+package=$PWD
+scratch=$(mktemp -d)
+trap 'rm -rf "$scratch"' EXIT
+
+stet new "$scratch/user" tool empty
+cd "$scratch/user"
+stet add "$package" search/teamdraft
+
+for item in Int Text; do
+  cat > src/main.stet <<END
+import search/teamdraft { Blend, blend, drafted }
+
+pub fn itself(item: $item) -> $item { item }
+
+pub fn page(a: [$item], b: [$item], flips: [Bool], limit: Size) -> Blend<$item> {
+  claim if succeeds { result.owners == drafted(a, b, itself, flips, limit).owners }
+
+  blend(a, b, itself, flips, limit)
+}
+
+fn main() {}
+END
+  stet prove --thorough
+done
