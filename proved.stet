@@ -1,9 +1,10 @@
 // A generic function or law is only proved for the types and the closures that it's called with, so
-// this file calls each with an Int, a Text and a Str for an identity. Users can't import it.
+// this file calls each with several kinds of item and identity. Each caller also makes a claim of
+// its own, to show that a user can build on `blend`'s. Users can't import this file.
 
 import ./experiment
 import ./laws
-import ./teamdraft { Blend, blend }
+import ./teamdraft { Blend, blend, drafted }
 
 // Two items can have the same identity and still differ.
 pub data Hit { page: Int, url: Text, score: F64 }
@@ -11,20 +12,58 @@ pub data Hit { page: Int, url: Text, score: F64 }
 pub fn page_of(hit: Hit) -> Int { hit.page }
 pub fn url_of(hit: Hit) -> Text { hit.url }
 pub fn borrowed_url_of(hit: Hit) -> Str { hit.url }
+pub fn page_and_url_of(hit: Hit) -> (Int, Text) { (hit.page, hit.url) }
+pub fn same_page(page: Int) -> Int { page }
+pub fn same_url(url: Text) -> Text { url }
 
 pub fn blend_by_page(a: [Hit], b: [Hit], flips: [Bool], limit: Size) -> Blend<Hit> {
+  claim if succeeds { result.owners == drafted(a, b, page_of, flips, limit).owners }
+
   proof cite_laws(a, b, page_of, flips, limit)  // This has the laws proved for these types.
   blend(a, b, page_of, flips, limit)
 }
 
 pub fn blend_by_url(a: [Hit], b: [Hit], flips: [Bool], limit: Size) -> Blend<Hit> {
+  claim if succeeds { result.owners == drafted(a, b, url_of, flips, limit).owners }
+
   proof cite_laws(a, b, url_of, flips, limit)  // This has the laws proved for these types.
   blend(a, b, url_of, flips, limit)
 }
 
 pub fn blend_by_borrowed_url(a: [Hit], b: [Hit], flips: [Bool], limit: Size) -> Blend<Hit> {
+  claim if succeeds {
+    result.owners == drafted(a, b, borrowed_url_of, flips, limit).owners
+  }
+
   proof cite_laws(a, b, borrowed_url_of, flips, limit)  // This has the laws proved for these types.
   blend(a, b, borrowed_url_of, flips, limit)
+}
+
+pub fn blend_by_page_and_url(a: [Hit], b: [Hit], flips: [Bool], limit: Size) -> Blend<Hit> {
+  claim if succeeds {
+    result.owners == drafted(a, b, page_and_url_of, flips, limit).owners
+  }
+
+  proof cite_laws(a, b, page_and_url_of, flips, limit)  // This has the laws proved for these types.
+  blend(a, b, page_and_url_of, flips, limit)
+}
+
+pub fn blend_pages(a: [Int], b: [Int], flips: [Bool], limit: Size) -> Blend<Int> {
+  claim if succeeds {
+    result.owners == drafted(a, b, same_page, flips, limit).owners
+  }
+
+  proof cite_laws(a, b, same_page, flips, limit)  // This has the laws proved for these types.
+  blend(a, b, same_page, flips, limit)
+}
+
+pub fn blend_urls(a: [Text], b: [Text], flips: [Bool], limit: Size) -> Blend<Text> {
+  claim if succeeds {
+    result.owners == drafted(a, b, same_url, flips, limit).owners
+  }
+
+  proof cite_laws(a, b, same_url, flips, limit)  // This has the laws proved for these types.
+  blend(a, b, same_url, flips, limit)
 }
 
 // Citing a law once has it proved for all arguments of those types. Add any new generic law here.
