@@ -90,13 +90,14 @@ Of any number of trials, from the rankings and the chosen positions through to t
 The package's own code never panics, though it can run out of memory.
 
 ### Where the proofs stop
-`blend` is generic, so all that's proved about it is checked for the one type of item in
-[proved.stet](proved.stet), with an identity that reads a field as an Int, a Text or a borrowed Str.
+`blend` is generic, so all that's proved about it is checked for the items in
+[proved.stet](proved.stet): plain Ints, plain Texts, and one record whose identity is an Int, a Text,
+a borrowed Str or a pair of its fields.
 Nothing checks that your flips are fair, or that you log each list's owners with the right choices.
 
 These are only tested:
-- Other items and identities, such as a part of a URL or a tuple. The tests compare them with a plain
-  model of the draft, and do the same for whole experiments that match by URL.
+- Other items and identities, such as a part of a URL. The tests compare them with a plain model of
+  the draft, and do the same for whole experiments that match by URL.
 - JSON, including that a tally with an impossible count is refused.
 - The failures' messages, and the count in `OutOfFlips`.
 - That a short list reads little of long rankings, and that `flips_needed` asks for no more than

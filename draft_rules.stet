@@ -1,16 +1,15 @@
 // The terms that the claims on `blend` are written in. They share no code with it.
+//
+// Their types aren't `Exact`, because they call a user's identity function, which is ordinary code
+// and only takes values that code can hold.
 
 part of teamdraft
 
-pub spec fn is_among<Item: Exact, Id: Exact>(
-  item: Item,
-  items: [Item],
-  identity: fn(Item) -> Id,
-) -> Bool {
+pub spec fn is_among<Item, Id: Key>(item: Item, items: [Item], identity: fn(Item) -> Id) -> Bool {
   any other in items { identity(other) == identity(item) }
 }
 
-pub spec fn has_items_left<Item: Exact, Id: Exact>(
+pub spec fn has_items_left<Item, Id: Key>(
   ranking: [Item],
   shown: [Item],
   identity: fn(Item) -> Id,
@@ -18,10 +17,7 @@ pub spec fn has_items_left<Item: Exact, Id: Exact>(
   any item in ranking { not is_among(item, shown, identity) }
 }
 
-pub spec fn has_no_repeats<Item: Exact, Id: Exact>(
-  items: [Item],
-  identity: fn(Item) -> Id,
-) -> Bool {
+pub spec fn has_no_repeats<Item, Id: Key>(items: [Item], identity: fn(Item) -> Id) -> Bool {
   every i in 0..items.size {
     every j in 0..i { identity(items[i]) != identity(items[j]) }
   }
@@ -31,12 +27,12 @@ pub spec fn is_balanced(owners: [Owner]) -> Bool {
   -1 <= owners.count_of(:a) - owners.count_of(:b) <= 1
 }
 
-pub spec data Draft<Item: Exact> { items: List<Item>, owners: List<Owner> }
+pub spec data Draft<Item> { items: List<Item>, owners: List<Owner> }
 pub spec data NoFlip {}
 
 // The draft after some turns. It keeps no positions or counts, and works each turn out from the
 // list so far.
-pub spec fn drafted<Item: Exact, Id: Exact>(
+pub spec fn drafted<Item, Id: Key>(
   a: [Item],
   b: [Item],
   identity: fn(Item) -> Id,
@@ -47,7 +43,7 @@ pub spec fn drafted<Item: Exact, Id: Exact>(
   after_turn(drafted(a, b, identity, flips, turns - 1), a, b, identity, flips)
 }
 
-pub spec fn after_turn<Item: Exact, Id: Exact>(
+pub spec fn after_turn<Item, Id: Key>(
   draft: Draft<Item>,
   a: [Item],
   b: [Item],
@@ -71,7 +67,7 @@ pub spec fn after_turn<Item: Exact, Id: Exact>(
   }
 }
 
-pub spec fn best_left<Item: Exact, Id: Exact>(
+pub spec fn best_left<Item, Id: Key>(
   ranking: [Item],
   shown: [Item],
   identity: fn(Item) -> Id,
@@ -79,7 +75,7 @@ pub spec fn best_left<Item: Exact, Id: Exact>(
   ranking[try ranking.find_where(item => not is_among(item, shown, identity))]
 }
 
-pub spec fn with_pick<Item: Exact>(draft: Draft<Item>, item: Item, owner: Owner) -> Draft<Item> {
+pub spec fn with_pick<Item>(draft: Draft<Item>, item: Item, owner: Owner) -> Draft<Item> {
   Draft { items: draft.items + [item], owners: draft.owners + [owner] }
 }
 

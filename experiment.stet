@@ -37,10 +37,7 @@ fn trial_of<Item: Copy, Id: Key>(search: Search<Item>, identity: pure fn(Item) -
 }
 
 // How a search should go for `a`, or none if it has too few flips or a position outside its list.
-pub spec fn outcome_of<Item, Id: Exact>(
-  search: Search<Item>,
-  identity: fn(Item) -> Id,
-) -> Outcome? {
+pub spec fn outcome_of<Item, Id: Key>(search: Search<Item>, identity: fn(Item) -> Id) -> Outcome? {
   draft = drafted(search.a, search.b, identity, search.flips, search.limit) catch _ { return none }
   if any position in search.chosen { not 0 <= position < draft.owners.size } { return none }
   outcome_for(
@@ -85,7 +82,7 @@ pub proof fn swapping_mirrors_the_tally<Item: Copy, Id: Key>(
 }
 
 // The ranking starts with these items, in this order, once its repeats are passed over.
-pub spec fn opens_with<Item: Exact, Id: Exact>(
+pub spec fn opens_with<Item, Id: Key>(
   ranking: [Item],
   opening: [Item],
   identity: fn(Item) -> Id,
@@ -96,7 +93,7 @@ pub spec fn opens_with<Item: Exact, Id: Exact>(
   }
 }
 
-pub spec fn shares<Item, Id: Exact>(
+pub spec fn shares<Item, Id: Key>(
   search: Search<Item>,
   opening: [Item],
   identity: fn(Item) -> Id,
@@ -164,7 +161,7 @@ spec fn are_opposite(one: Outcome?, other: Outcome?) -> Bool {
     and (one == :loss) == (other == :win)
 }
 
-proof fn outcomes_mirror<Item, Id: Exact>(
+proof fn outcomes_mirror<Item, Id: Key>(
   search: Search<Item>,
   swapped: Search<Item>,
   identity: fn(Item) -> Id,
@@ -177,7 +174,7 @@ proof fn outcomes_mirror<Item, Id: Exact>(
   laws.drafts_mirror(search.b, search.a, identity, swapped.flips, search.flips, search.limit)
 }
 
-proof fn opening_never_changes_the_outcome<Item, Id: Exact>(
+proof fn opening_never_changes_the_outcome<Item, Id: Key>(
   search: Search<Item>,
   other: Search<Item>,
   opening: [Item],
@@ -190,7 +187,7 @@ proof fn opening_never_changes_the_outcome<Item, Id: Exact>(
   draft_starts_with_the_opening(search.a, search.b, opening, identity, search.flips, search.limit)
 }
 
-proof fn opening_alone_gives_a_tie<Item, Id: Exact>(
+proof fn opening_alone_gives_a_tie<Item, Id: Key>(
   search: Search<Item>,
   opening: [Item],
   identity: fn(Item) -> Id,
@@ -203,7 +200,7 @@ proof fn opening_alone_gives_a_tie<Item, Id: Exact>(
   draft_starts_with_the_opening(search.a, search.b, opening, identity, search.flips, search.limit)
 }
 
-proof fn draft_starts_with_the_opening<Item: Exact, Id: Exact>(
+proof fn draft_starts_with_the_opening<Item, Id: Key>(
   a: [Item],
   b: [Item],
   opening: [Item],
@@ -230,7 +227,7 @@ proof fn draft_starts_with_the_opening<Item: Exact, Id: Exact>(
   }
 }
 
-proof fn versions_are_ignored<Item: Exact, Id: Exact>(
+proof fn versions_are_ignored<Item, Id: Key>(
   ranking: [Item],
   shown: [Item],
   alike: [Item],

@@ -41,7 +41,7 @@ pub proof fn mirrored_owners_mirror_the_credit(trial: Trial, swapped: Trial) {
   }
 }
 
-pub spec fn open_alike<Item: Exact, Id: Exact>(
+pub spec fn open_alike<Item, Id: Key>(
   a: [Item],
   b: [Item],
   identity: fn(Item) -> Id,
@@ -70,7 +70,7 @@ pub proof fn shared_opening_has_no_owner<Item: Copy, Id: Key>(
   opening_comes_first(a, b, identity, size, flips, limit)
 }
 
-pub spec fn may_own<Item: Exact, Id: Exact>(
+pub spec fn may_own<Item, Id: Key>(
   owner: Owner,
   item: Item,
   a: [Item],
@@ -113,7 +113,7 @@ pub fn tally_in_parts(trials: [Trial], split: Size) -> Tally {
 
 // The rest are steps toward those laws.
 
-pub proof fn drafts_mirror<Item: Exact, Id: Exact>(
+pub proof fn drafts_mirror<Item, Id: Key>(
   a: [Item],
   b: [Item],
   identity: fn(Item) -> Id,
@@ -140,7 +140,7 @@ proof fn counts_mirror(owners: [Owner]) {
   claim owners.map(mirrored).count_of(:b) == owners.count_of(:a)
 }
 
-proof fn opening_comes_first<Item: Exact, Id: Exact>(
+proof fn opening_comes_first<Item, Id: Key>(
   a: [Item],
   b: [Item],
   identity: fn(Item) -> Id,
@@ -166,7 +166,7 @@ proof fn opening_comes_first<Item: Exact, Id: Exact>(
   }
 }
 
-proof fn agree_in_opening<Item: Exact, Id: Exact>(
+proof fn agree_in_opening<Item, Id: Key>(
   a: [Item],
   b: [Item],
   identity: fn(Item) -> Id,
@@ -182,7 +182,7 @@ proof fn agree_in_opening<Item: Exact, Id: Exact>(
   }
 }
 
-proof fn picks_come_from_their_rankings<Item: Exact, Id: Exact>(
+proof fn picks_come_from_their_rankings<Item, Id: Key>(
   a: [Item],
   b: [Item],
   identity: fn(Item) -> Id,

@@ -3,7 +3,7 @@
 part of teamdraft
 
 // Once a draft has run out of flips or of items, more turns change nothing.
-proof fn stays_ended<Item: Exact, Id: Exact>(
+proof fn stays_ended<Item, Id: Key>(
   a: [Item],
   b: [Item],
   identity: fn(Item) -> Id,
