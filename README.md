@@ -7,18 +7,23 @@ them. You supply the coin flips, so any list can be made again, and the package 
 Add it to your project with `stet add PATH/TO/THIS/FOLDER search/teamdraft`, and then:
 
 ```stet
-import search/teamdraft { Tally, Trial }
+import search/teamdraft { Blend, Tally, Trial }
 
 data Hit { url: Text }
+
+fn page_for(candidate: [Hit], current: [Hit]) -> Blend<Hit> {
+  limit = 10
+
+  // Flip fair coins afresh for each trial, or one ranking will get the better positions.
+  flip_count = teamdraft.flips_needed(candidate.size, current.size, limit)
+  flips = List.filled_by(flip_count, _ => Random.below(2) == 0)
+  teamdraft.blend(candidate, current, hit => hit.url, flips, limit)
+}
 
 fn main() {
   candidate = [Hit { url: "/tea" }, Hit { url: "/green" }, Hit { url: "/pots" }]
   current = [Hit { url: "/tea" }, Hit { url: "/towels" }, Hit { url: "/green" }]
-
-  // Flip fair coins afresh for each trial, or one ranking will get the better positions.
-  flip_count = teamdraft.flips_needed(candidate.size, current.size, limit: 10)
-  flips = List.filled_by(flip_count, _ => Random.below(2) == 0)
-  shown = teamdraft.blend(candidate, current, hit => hit.url, flips, limit: 10)
+  shown = page_for(candidate, current)
 
   // Show shown.items, and keep shown.owners. Say that the person chooses /green.
   position = shown.items.find(Hit { url: "/green" }) else panic("every hit fits in the list")

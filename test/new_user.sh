@@ -1,5 +1,5 @@
 #!/bin/sh
-# Adds the package to an empty project, and runs README.md's example there.
+# Adds the package to an empty project, and checks that README.md's example runs and is fair.
 set -eu
 
 package=$PWD
@@ -17,6 +17,27 @@ esac
 awk '/^```stet$/ { inside = 1; next } /^```$/ && inside { exit } inside' "$package/README.md" > src/main.stet
 printed=$(stet run src/main.stet)
 [ "$printed" = "1 won, 0 lost, 0 tied" ] || { echo "The example printed: $printed"; exit 1; }
+
+cat > src/main.tests <<'END'
+type Page = Int where 0 <= it <= 15
+
+type StuckCoin { side: Int }
+
+StuckCoin is Random {
+  fn below(self, _n: Int) -> Int { @side }
+  fn bytes(self, _n: Int) -> List<u8> { panic("the example only flips coins") }
+}
+
+test "opposite flips give each position to the other ranking" (pages_a: [Page], pages_b: [Page]) {
+  a = pages_a.map(page => Hit { url: "/{page}" })
+  b = pages_b.map(page => Hit { url: "/{page}" })
+  heads = with Random = StuckCoin { side: 0 } { page_for(a, b).owners }
+  tails = with Random = StuckCoin { side: 1 } { page_for(a, b).owners }
+  expect heads.map(owner => owner == :a) == tails.map(owner => owner == :b)
+  expect heads.map(owner => owner == :b) == tails.map(owner => owner == :a)
+}
+END
+stet test
 
 # Someone who chooses everything has preferred neither ranking.
 sed 's/chosen: \[position\]/& + List.filled_by(shown.items.size, at => at)/' src/main.stet > src/choose_all.stet
