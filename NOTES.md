@@ -2,9 +2,10 @@
 
 ## Open questions
 - **Do items earn credit after one ranking has run out?** The spec credits a chosen item to the
-  ranking that picked it, and excepts only the shared opening, so they do. That favors the longer
-  ranking, even if people choose at random. A team that doesn't want to reward length can limit the
-  list to the shorter ranking's count of distinct items.
+  ranking that picked it, and excepts only the shared opening, so they do. That favors the ranking
+  that outlasts the other, whatever their sizes: `P Q R` beats `X P Q` by 5 to 3 when people choose
+  at random. Callers have to avoid that by their `limit`, and the default doesn't. The alternatives
+  are to end the list where a ranking could run out, or to credit the rest of it to neither.
 - **Does the shared opening use up turns?** Here it doesn't: nobody owns it, and the first round
   starts after it. If it did, an opening of odd length would cost one ranking a turn, and the other
   could get two ahead in items that earn credit.

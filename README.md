@@ -11,8 +11,11 @@ import search/teamdraft { Blend, Tally, Trial }
 
 data Hit { url: Text }
 
+fn distinct_count(hits: [Hit]) -> Size { Set.of(hits.map(hit => hit.url)).size }
+
 fn page_for(candidate: [Hit], current: [Hit]) -> Blend<Hit> {
-  limit = 10
+  // Stop before either ranking can run out, or the other would own the rest of the page.
+  limit = min(10, min(distinct_count(candidate), distinct_count(current)))
 
   // Flip fair coins afresh for each trial, or one ranking will get the better positions.
   flip_count = teamdraft.flips_needed(candidate.size, current.size, limit)
@@ -26,7 +29,7 @@ fn main() {
   shown = page_for(candidate, current)
 
   // Show shown.items, and keep shown.owners. Say that the person chooses /green.
-  position = shown.items.find(Hit { url: "/green" }) else panic("every hit fits in the list")
+  position = shown.items.find(Hit { url: "/green" }) else panic("the candidate picks it")
 
   var tally = Tally.new()
   tally.add(Trial { owners: shown.owners, chosen: [position] })
@@ -59,12 +62,20 @@ later. A trial looks like `{"owners":["neither","b","a"],"chosen":[2]}`.
    `:neither`, and they use up no turns.
 2. In each round after that, both rankings add their best item that isn't shown yet. `a` goes first
    if the round's flip is true, and `b` does if it's false.
-3. When one ranking has nothing left, the other adds the rest, and owns them. So **the longer ranking
-   has an advantage**, unless `limit` ends the list first.
+3. When one ranking has nothing left, the other adds the rest, and owns them.
 
 Items are the same if `identity` gives equal values for them. It may return anything that can be a
 Set's key. The time taken grows with the part of the rankings that's read, so a short list from long
 rankings is cheap.
+
+## Keeping a trial fair
+**Keep `limit` at or below each ranking's count of distinct items,** as the example does. Otherwise
+the ranking that outlasts the other owns more of the list, and wins even if people choose at random.
+That can happen with rankings of the same length, and can favor the shorter, since a ranking also
+loses the items that its rival picks.
+
+With that limit, a short ranking gives a short page, and an empty one gives an empty page. To fill the
+page anyway, use a larger limit, and leave the extra positions out of `chosen`.
 
 ## What's proved
 Of one blend ([drafting.stet](drafting.stet), [laws.stet](laws.stet)):

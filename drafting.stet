@@ -32,9 +32,11 @@ pub fn flips_needed(a_size: Size, b_size: Size, limit: Size = Size.largest()) ->
 //
 // Then in each round, both rankings add their best item that isn't shown yet. `a` goes first in
 // round n if `flips[n]` is true, and `b` does if it's false. Once a ranking has nothing left, the
-// other adds the rest.
+// other adds the rest, and owns them.
 //
-// The list stops at `limit` items, and the rankings are only read as far as that takes.
+// The list stops at `limit` items, and the rankings are only read as far as that takes. For a fair
+// trial, keep it at or below each ranking's count of distinct items. Past that, one may outlast the
+// other and own more of the list, even if it isn't the longer.
 pub fn blend<Item: Copy, Id: Key>(
   a: [Item],
   b: [Item],

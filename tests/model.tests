@@ -192,3 +192,21 @@ test "visits that are blended by URL, logged and merged each day give the model'
     ties: leads.count(lead => lead == 0),
   }
 }
+
+// One trial for each way that the flips can fall and each position that a person can choose.
+fn tally_of_blind_choices(a: Str, b: Str, limit: Size = Size.largest()) -> Tally {
+  var total = Tally.new()
+  for bits in 0..16 {
+    owners = blend(a.bytes, b.bytes, letter => letter, low_bits(bits, 4), limit).owners
+    for position in 0..owners.size { total.add(Trial { owners, chosen: [position] }) }
+  }
+
+  total
+}
+
+test "without a limit, blind choices can favor a ranking of the same size, or a shorter one" {
+  expect tally_of_blind_choices("PQR", "XPQ") == Tally { wins: 40, losses: 24, ties: 0 }
+  expect tally_of_blind_choices("PQR", "XPQ", 3) == Tally { wins: 24, losses: 24, ties: 0 }
+  expect tally_of_blind_choices("PQRS", "XYZPQR") == Tally { wins: 64, losses: 48, ties: 0 }
+  expect tally_of_blind_choices("PQRS", "XYZPQR", 4) == Tally { wins: 32, losses: 32, ties: 0 }
+}
