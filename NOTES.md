@@ -21,6 +21,7 @@
    as a win, a loss or a tie. That holds when tallies are merged too.
 7. No trial or tally, whatever it holds, stops the caller's program. One that can't be counted is
    refused, and changes nothing.
+8. With fair flips, no position favors either ranking, as far down as both have distinct items.
 
 ## Other rules
 - An item that a ranking repeats counts at its first place. The repeat costs no turn, and doesn't end

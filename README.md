@@ -78,7 +78,7 @@ With that limit, a short ranking gives a short page, and an empty one gives an e
 page anyway, use a larger limit, and leave the extra positions out of `chosen`.
 
 ## What's proved
-Of one blend ([drafting.stet](drafting.stet), [laws.stet](laws.stet)):
+Of one blend ([drafting.stet](drafting.stet), [laws.stet](laws.stet), [fairness.stet](fairness.stet)):
 - No item appears twice, and only the limit can keep an item out of the list.
 - Every item and owner is the one that the draft above calls for, and no ranking owns an item that it
   didn't offer.
@@ -87,6 +87,8 @@ Of one blend ([drafting.stet](drafting.stet), [laws.stet](laws.stet)):
 - Neither ranking owns an item of an opening that they share.
 - Swapping the rankings and inverting the flips gives the same list, with the owners and the credit
   mirrored.
+- Inverting just the flips gives each position that one ranking owned to the other, as far down as
+  both rankings have distinct items. So with fair coins, no position there favors either.
 - A blend ends, and doesn't run out of flips if it has as many as `flips_needed` says.
 
 Of scoring ([scoring.stet](scoring.stet), [laws.stet](laws.stet)):

@@ -221,20 +221,8 @@ proof fn draft_starts_with_the_opening<Item, Id: Key>(
   if turns > 0 {
     draft_starts_with_the_opening(a, b, opening, identity, flips, turns - 1)
     if turns <= opening.size and drafted(a, b, identity, flips, turns - 1) returns before {
-      versions_are_ignored(a, before.items, opening[..turns - 1], identity)
-      versions_are_ignored(b, before.items, opening[..turns - 1], identity)
+      laws.versions_are_ignored(a, before.items, opening[..turns - 1], identity)
+      laws.versions_are_ignored(b, before.items, opening[..turns - 1], identity)
     }
   }
-}
-
-proof fn versions_are_ignored<Item, Id: Key>(
-  ranking: [Item],
-  shown: [Item],
-  alike: [Item],
-  identity: fn(Item) -> Id,
-) {
-  require alike.size == shown.size
-  require every at in 0..shown.size { identity(shown[at]) == identity(alike[at]) }
-
-  claim identical(best_left(ranking, shown, identity), best_left(ranking, alike, identity))
 }

@@ -135,7 +135,7 @@ pub proof fn drafts_mirror<Item, Id: Key>(
   }
 }
 
-proof fn counts_mirror(owners: [Owner]) {
+pub proof fn counts_mirror(owners: [Owner]) {
   claim owners.map(mirrored).count_of(:a) == owners.count_of(:b)
   claim owners.map(mirrored).count_of(:b) == owners.count_of(:a)
 }
@@ -197,4 +197,16 @@ proof fn picks_come_from_their_rankings<Item, Id: Key>(
   if turns > 0 {
     picks_come_from_their_rankings(a, b, identity, flips, turns - 1)
   }
+}
+
+pub proof fn versions_are_ignored<Item, Id: Key>(
+  ranking: [Item],
+  shown: [Item],
+  alike: [Item],
+  identity: fn(Item) -> Id,
+) {
+  require alike.size == shown.size
+  require every at in 0..shown.size { identity(shown[at]) == identity(alike[at]) }
+
+  claim identical(best_left(ranking, shown, identity), best_left(ranking, alike, identity))
 }

@@ -3,6 +3,7 @@
 // its own, to show that a user can build on `blend`'s. Users can't import this file.
 
 import ./experiment
+import ./fairness
 import ./laws
 import ./teamdraft { Blend, blend, drafted }
 
@@ -67,14 +68,16 @@ pub fn blend_urls(a: [Text], b: [Text], flips: [Bool], limit: Size) -> Blend<Tex
 }
 
 // Citing a law once has it proved for all arguments of those types. Add any new generic law here.
-proof fn cite_laws<Item: Copy, Id: Key>(
+proof fn cite_laws<Item: Copy, Id: Key + Copy>(
   a: [Item],
   b: [Item],
   identity: pure fn(Item) -> Id,
   flips: [Bool],
   limit: Size,
 ) {
-  laws.swapping_mirrors_the_owners(a, b, identity, flips, flips.map(flip => not flip), limit)
+  opposite = flips.map(flip => not flip)
+  fairness.opposite_flips_exchange_the_owners(a, b, identity, flips, opposite, limit, 0)
+  laws.swapping_mirrors_the_owners(a, b, identity, flips, opposite, limit)
   laws.shared_opening_has_no_owner(a, b, identity, 0, flips, limit)
   laws.owners_offered_their_items(a, b, identity, flips, limit)
   experiment.swapping_mirrors_the_tally<Item, Id>([], [], identity)
