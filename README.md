@@ -98,6 +98,7 @@ Of scoring ([scoring.stet](scoring.stet), [laws.stet](laws.stet)):
 - Splitting a batch in two, tallying the parts and merging them gives the tally of the whole.
 - `NoSuchPosition` names a chosen position that's outside the list, and `BadTrial` names the first
   trial that has one.
+- Owners, trials and tallies that are written as JSON read back unchanged.
 
 Of any number of trials, from the rankings and the chosen positions through to the tally
 ([experiment.stet](experiment.stet)):
@@ -116,7 +117,7 @@ Nothing checks that your flips are fair, or that you log each list's owners with
 These are only tested:
 - Other items and identities, such as a part of a URL. The tests compare them with a plain model of
   the draft, and do the same for whole experiments that match by URL.
-- JSON, including that a tally with an impossible count is refused.
+- How the JSON is spelled, and that a tally with an impossible count is refused.
 - The failures' messages, and the count in `OutOfFlips`.
 - That a short list reads little of long rankings, and that `flips_needed` asks for no more than
   some rankings of those sizes use.

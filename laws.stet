@@ -1,6 +1,7 @@
 // Rules that span several calls. This file is only here for its proofs, and proved.stet names the
 // types that they're checked for.
 
+import json
 import ./teamdraft {
   Owner, Tally, Trial, best_left, blend, drafted, has_items_left, is_among, tally,
 }
@@ -109,6 +110,13 @@ pub fn tally_in_parts(trials: [Trial], split: Size) -> Tally {
   var total = tally(trials[..split])
   total.merge(tally(trials[split..]))
   total
+}
+
+// What's logged as JSON reads back unchanged.
+pub proof fn logs_read_back(owners: List<Owner>, trial: Trial, total: Tally) {
+  claim json.try_decode<List<Owner>>(json.encode(owners)) == owners
+  claim json.try_decode<Trial>(json.encode(trial)) == trial
+  claim json.try_decode<Tally>(json.encode(total)) == total
 }
 
 // The rest are steps toward those laws.
