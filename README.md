@@ -89,7 +89,9 @@ Of one blend ([drafting.stet](drafting.stet), [laws.stet](laws.stet), [fairness.
   mirrored.
 - Inverting just the flips gives each position that one ranking owned to the other, as far down as
   both rankings have distinct items. So with fair coins, no position there favors either.
-- A blend ends, and doesn't run out of flips if it has as many as `flips_needed` says.
+- A blend ends, and doesn't run out of flips if it has as many as `flips_needed` says. That's never
+  more than the shorter ranking's size, or half the limit, rounded up.
+- `OutOfFlips` holds the number of flips that were given.
 
 Of scoring ([scoring.stet](scoring.stet), [laws.stet](laws.stet)):
 - A ranking's credit is the number of its items that were chosen, and the one with more wins.
@@ -118,7 +120,7 @@ These are only tested:
 - Other items and identities, such as a part of a URL. The tests compare them with a plain model of
   the draft, and do the same for whole experiments that match by URL.
 - How the JSON is spelled, and that a tally with an impossible count is refused.
-- The failures' messages, and the count in `OutOfFlips`.
+- The failures' messages.
 - That a short list reads little of long rankings, and that `flips_needed` asks for no more than
   some rankings of those sizes use.
 - That choosing by position alone favors neither of two orders of the same items.

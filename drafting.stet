@@ -20,6 +20,9 @@ OutOfFlips is Shown {
 
 // Returns a number of flips that's enough to blend any rankings of these sizes.
 pub fn flips_needed(a_size: Size, b_size: Size, limit: Size = Size.largest()) -> Size {
+  // `blend` claims that it's enough, which any huge number would be.
+  claim result <= a_size and result <= b_size and 2 * result <= limit + 1
+
   min(min(a_size, b_size), limit.ceil_div(2))
 }
 
@@ -53,6 +56,7 @@ pub fn blend<Item: Copy, Id: Key>(
   }
 
   claim if flips.size >= flips_needed(a.size, b.size, limit) { succeeds }
+  claim if fails OutOfFlips(problem) { problem.given == flips.size }
   claim if succeeds {
     result.owners.size == result.items.size and result.items.size <= limit
   }
