@@ -6,6 +6,10 @@
   that outlasts the other, whatever their sizes: `P Q R` beats `X P Q` by 5 to 3 when people choose
   at random. Callers have to avoid that by their `limit`, and the default doesn't. The alternatives
   are to end the list where a ranking could run out, or to credit the rest of it to neither.
+- **Should the shared opening have a flip of its own?** The first flip says both whose version of it
+  is shown and who picks first. So a ranking can win because people pass over its worse version, and
+  choose the next item. Another flip would end that, but callers would have to supply it, and flips
+  that they've logged would give different lists.
 - **Does the shared opening use up turns?** Here it doesn't: nobody owns it, and the first round
   starts after it. If it did, an opening of odd length would cost one ranking a turn, and the other
   could get two ahead in items that earn credit.

@@ -77,6 +77,10 @@ loses the items that its rival picks.
 With that limit, a short ranking gives a short page, and an empty one gives an empty page. To fill the
 page anyway, use a larger limit, and leave the extra positions out of `chosen`.
 
+**Show an item the same way whichever ranking supplied it.** In a shared opening, you get the version
+of the ranking that picks next. So if one ranking's version has a worse snippet, and people read on
+past it, that ranking wins the trial.
+
 ## What's proved
 Of one blend ([drafting.stet](drafting.stet), [laws.stet](laws.stet), [fairness.stet](fairness.stet)):
 - No item appears twice, and only the limit can keep an item out of the list.

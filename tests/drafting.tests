@@ -81,6 +81,13 @@ test "the first flip says whose version of a shared item is shown" {
   expect blend(a, b, hit => hit.url, [false]).items == b
 }
 
+test "the ranking whose version of the opening is shown also picks next" {
+  a = [Hit { url: "/tea", score: 0.9 }, Hit { url: "/mug", score: 0.8 }]
+  b = [Hit { url: "/tea", score: 7.0 }, Hit { url: "/pot", score: 6.0 }]
+  expect blend(a, b, hit => hit.url, [true], limit: 2).items == a
+  expect blend(a, b, hit => hit.url, [false], limit: 2).items == b
+}
+
 test "items and identities may be borrowed text" {
   a = "tea mug".words().list()
   b = "pot tea".words().list()
