@@ -1,0 +1,28 @@
+// People whose choices say nothing about the rankings must not make either one win.
+
+import teamdraft { Tally, Trial, blend }
+
+// Every way that `count` flips can fall.
+fn all_flips(count: Size) -> List<List<Bool>> {
+  List.filled_by(1 << count, bits => List.filled_by(count, at => ((bits >> at) & 1) == 1))
+}
+
+// One trial for each way that the flips can fall and each position that a person can choose.
+fn tally_of_blind_choices(a: Str, b: Str, flip_count: Size, limit: Size = Size.largest()) -> Tally {
+  var total = Tally.new()
+  for flips in all_flips(flip_count) {
+    owners = blend(a.bytes, b.bytes, letter => letter, flips, limit).owners
+    for position in 0..owners.size { total.add(Trial { owners, chosen: [position] }) }
+  }
+
+  total
+}
+
+test "a ranking doesn't win by outlasting one of the same size" {
+  expect tally_of_blind_choices("PQR", "XPQ", 2) == Tally { wins: 6, losses: 6, ties: 4 }
+}
+
+test "a ranking doesn't win by being longer" {
+  expect tally_of_blind_choices("ABC", "QRSTUVWXYZ", 3, limit: 10)
+    == Tally { wins: 12, losses: 12, ties: 56 }
+}
