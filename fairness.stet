@@ -4,8 +4,8 @@
 import ./laws { mirrored }
 import ./teamdraft { blend, drafted, has_items_left }
 
-// As far down as both rankings have distinct items, the opposite flips give each position to the
-// other ranking. So with fair coins, each is as likely to own it.
+// At any limit, the opposite flips give each position that one ranking owned to the other. So with
+// fair coins, each is as likely to own it.
 pub proof fn opposite_flips_exchange_the_owners<Item: Copy, Id: Key + Copy>(
   a: [Item],
   b: [Item],
@@ -13,18 +13,17 @@ pub proof fn opposite_flips_exchange_the_owners<Item: Copy, Id: Key + Copy>(
   flips: [Bool],
   opposite: [Bool],
   limit: Size,
-  depth: Size,
 ) {
-  require opposite == flips.map(flip => not flip) and depth <= limit
-  require depth <= Set.of(a.map(identity)).size and depth <= Set.of(b.map(identity)).size
+  require opposite == flips.map(flip => not flip)
 
   claim if blend(a, b, identity, flips, limit) returns one
       and blend(a, b, identity, opposite, limit) returns other {
-    every at in 0..depth { other.owners[at] == mirrored(one.owners[at]) }
+    other.owners == one.owners.map(mirrored)
   }
 
   ids_a = Set.of(a.map(identity)).keys()
   ids_b = Set.of(b.map(identity)).keys()
+  depth = min(limit, min(ids_a.size, ids_b.size))
   opposite_drafts_mirror(a, b, ids_a, ids_b, identity, flips, opposite, depth)
   owners_are_kept(a, b, identity, flips, depth, limit)
   owners_are_kept(a, b, identity, opposite, depth, limit)

@@ -76,7 +76,7 @@ proof fn cite_laws<Item: Copy, Id: Key + Copy>(
   limit: Size,
 ) {
   opposite = flips.map(flip => not flip)
-  fairness.opposite_flips_exchange_the_owners(a, b, identity, flips, opposite, limit, 0)
+  fairness.opposite_flips_exchange_the_owners(a, b, identity, flips, opposite, limit)
   laws.swapping_mirrors_the_owners(a, b, identity, flips, opposite, limit)
   laws.shared_opening_has_no_owner(a, b, identity, 0, flips, limit)
   laws.owners_offered_their_items(a, b, identity, flips, limit)
