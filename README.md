@@ -11,16 +11,11 @@ import search/teamdraft { Blend, Tally, Trial }
 
 data Hit { url: Text }
 
-fn distinct_count(hits: [Hit]) -> Size { Set.of(hits.map(hit => hit.url)).size }
-
 fn page_for(candidate: [Hit], current: [Hit]) -> Blend<Hit> {
-  // Stop before either ranking can run out, or the other would own the rest of the page.
-  limit = min(10, min(distinct_count(candidate), distinct_count(current)))
-
   // Flip fair coins afresh for each trial, or one ranking will get the better positions.
-  flip_count = teamdraft.flips_needed(candidate.size, current.size, limit)
+  flip_count = teamdraft.flips_needed(candidate.size, current.size, limit: 10)
   flips = List.filled_by(flip_count, _ => Random.below(2) == 0)
-  teamdraft.blend(candidate, current, hit => hit.url, flips, limit)
+  teamdraft.blend(candidate, current, hit => hit.url, flips, limit: 10)
 }
 
 fn main() {
@@ -48,7 +43,7 @@ The rankings are called `a` and `b`. **Wins and losses are `a`'s.**
 | `blend(a, b, identity, flips, limit)` | Returns the `items` to show, and their `owners`: `:a`, `:b` or `:neither`. Fails with `OutOfFlips` if it needs more flips. `limit` is optional. |
 | `flips_needed(a.size, b.size, limit)` | Returns a number of flips that's always enough. Spare ones are ignored. |
 | `Trial { owners, chosen }` | One showing of a list, with the positions that were chosen, counted from 0. |
-| `trial.credit()` | Counts the chosen items that each ranking picked. An item that's chosen twice counts once. Fails with `NoSuchPosition` if a position isn't in the list. |
+| `trial.credit()` | Counts the chosen items that each ranking owns. An item that's chosen twice counts once. Fails with `NoSuchPosition` if a position isn't in the list. |
 | `trial.outcome()` | Returns `:win`, `:loss` or `:tie`, by which ranking has more credit. Choosing nothing is a tie. |
 | `tally(trials)` | Returns a `Tally` of `wins`, `losses` and `ties`. Fails with `BadTrial`, which says which trial had a bad position. |
 | `Tally.new()`, `add(trial)` | Count trials as they come. `add` fails with `NoSuchPosition`, or with `TallyFull` as `merge` does. |
@@ -62,20 +57,22 @@ later. A trial looks like `{"owners":["neither","b","a"],"chosen":[2]}`.
    `:neither`, and they use up no turns.
 2. In each round after that, both rankings add their best item that isn't shown yet. `a` goes first
    if the round's flip is true, and `b` does if it's false.
-3. When one ranking has nothing left, the other adds the rest, and owns them.
+3. When one ranking has nothing left, the other adds the rest.
+4. A ranking owns its picks down to the *fair depth*, which is the smaller of the two rankings' counts
+   of distinct items. The opening's positions count toward it. Every later position's owner is
+   `:neither`, whoever picked its item, so choosing it is valid and earns nothing.
 
 Items are the same if `identity` gives equal values for them. It may return anything that can be a
-Set's key. The time taken grows with the part of the rankings that's read, so a short list from long
+Set's key. Neither ranking is read past its first `limit` distinct items, so a short list from long
 rankings is cheap.
 
 ## Keeping a trial fair
-**Keep `limit` at or below each ranking's count of distinct items,** as the example does. Otherwise
-the ranking that outlasts the other owns more of the list, and wins even if people choose at random.
-That can happen with rankings of the same length, and can favor the shorter, since a ranking also
-loses the items that its rival picks.
+With fair coins, any `limit`, or none, gives a fair trial. Without the fair depth, the ranking that
+outlasts the other would own more of the list, and win even if people chose at random.
 
-With that limit, a short ranking gives a short page, and an empty one gives an empty page. To fill the
-page anyway, use a larger limit, and leave the extra positions out of `chosen`.
+**The price is that a ranking isn't marked down for returning fewer items.** One that returns 3 is
+compared with one that returns 10 on the top 3 positions alone, and one that returns nothing always
+ties. If that matters to you, measure it separately.
 
 **Show an item the same way whichever ranking supplied it.** In a shared opening, you get the version
 of the ranking that picks next. So if one ranking's version has a worse snippet, and people read on

@@ -23,11 +23,24 @@ pub spec fn has_no_repeats<Item, Id: Key>(items: [Item], identity: fn(Item) -> I
   }
 }
 
-pub spec fn is_balanced(owners: [Owner]) -> Bool {
-  -1 <= owners.count_of(:a) - owners.count_of(:b) <= 1
+pub spec fn is_balanced(pickers: [Owner]) -> Bool {
+  -1 <= pickers.count_of(:a) - pickers.count_of(:b) <= 1
 }
 
-pub spec data Draft<Item> { items: List<Item>, owners: List<Owner> }
+pub spec fn without_repeats<Item, Id: Key>(ranking: [Item], identity: fn(Item) -> Id) -> [Item] {
+  last = ranking.last() else return []
+  before = ranking[..ranking.size - 1]
+  without_repeats(before, identity) + if is_among(last, before, identity) { [] } else { [last] }
+}
+
+// How many positions, from the top, can earn credit.
+pub spec fn fair_depth<Item, Id: Key>(a: [Item], b: [Item], identity: fn(Item) -> Id) -> Int {
+  min(without_repeats(a, identity).size, without_repeats(b, identity).size)
+}
+
+// `pickers` says whose turn added each item, or `neither` in the shared opening. `owners` says who
+// earns the credit for it.
+pub spec data Draft<Item> { items: List<Item>, pickers: List<Owner>, owners: List<Owner> }
 pub spec data NoFlip {}
 
 // The draft after some turns. It keeps no positions or counts, and works each turn out from the
@@ -39,7 +52,7 @@ pub spec fn drafted<Item, Id: Key>(
   flips: [Bool],
   turns: Int,
 ) -> Draft<Item> fails NoFlip {
-  if turns <= 0 { return Draft { items: [], owners: [] } }
+  if turns <= 0 { return Draft { items: [], pickers: [], owners: [] } }
   after_turn(drafted(a, b, identity, flips, turns - 1), a, b, identity, flips)
 }
 
@@ -50,18 +63,20 @@ pub spec fn after_turn<Item, Id: Key>(
   identity: fn(Item) -> Id,
   flips: [Bool],
 ) -> Draft<Item> fails NoFlip {
+  depth = fair_depth(a, b, identity)
   match (best_left(a, draft.items, identity), best_left(b, draft.items, identity)) {
     (none, none) => draft
-    (some(item), none) => with_pick(draft, item, :a)
-    (none, some(item)) => with_pick(draft, item, :b)
+    (some(item), none) => with_pick(draft, item, :a, depth)
+    (none, some(item)) => with_pick(draft, item, :b, depth)
     (some(from_a), some(from_b)) => {
-      turn = whose_turn(draft.owners, flips)
+      turn = whose_turn(draft.pickers, flips)
       is_shared =
-        draft.owners.all(owner => owner == :neither) and identity(from_a) == identity(from_b)
+        draft.pickers.all(picker => picker == :neither) and identity(from_a) == identity(from_b)
       with_pick(
         draft,
         if turn == :a { from_a } else { from_b },
         if is_shared { :neither } else { turn },
+        depth,
       )
     }
   }
@@ -75,13 +90,22 @@ pub spec fn best_left<Item, Id: Key>(
   ranking[try ranking.find_where(item => not is_among(item, shown, identity))]
 }
 
-pub spec fn with_pick<Item>(draft: Draft<Item>, item: Item, owner: Owner) -> Draft<Item> {
-  Draft { items: draft.items + [item], owners: draft.owners + [owner] }
+pub spec fn with_pick<Item>(
+  draft: Draft<Item>,
+  item: Item,
+  picker: Owner,
+  depth: Int,
+) -> Draft<Item> {
+  Draft {
+    items: draft.items + [item],
+    pickers: draft.pickers + [picker],
+    owners: draft.owners + [if draft.items.size < depth { picker } else { :neither }],
+  }
 }
 
-pub spec fn whose_turn(owners: [Owner], flips: [Bool]) -> Owner fails NoFlip {
-  if owners.count_of(:a) < owners.count_of(:b) { return :a }
-  if owners.count_of(:b) < owners.count_of(:a) { return :b }
-  flip = flips.get(owners.count_of(:a)) else fail NoFlip {}
+pub spec fn whose_turn(pickers: [Owner], flips: [Bool]) -> Owner fails NoFlip {
+  if pickers.count_of(:a) < pickers.count_of(:b) { return :a }
+  if pickers.count_of(:b) < pickers.count_of(:a) { return :b }
+  flip = flips.get(pickers.count_of(:a)) else fail NoFlip {}
   if flip { :a } else { :b }
 }

@@ -2,7 +2,8 @@
 
 part of teamdraft
 
-// Which ranking earns the credit if an item is chosen. `neither` marks the opening that they share.
+// Which ranking earns the credit if an item is chosen. `neither` marks the opening that they share,
+// and the positions below the fair depth.
 pub type Owner = a | b | neither
 pub Owner is Json
 
@@ -35,11 +36,12 @@ pub fn flips_needed(a_size: Size, b_size: Size, limit: Size = Size.largest()) ->
 //
 // Then in each round, both rankings add their best item that isn't shown yet. `a` goes first in
 // round n if `flips[n]` is true, and `b` does if it's false. Once a ranking has nothing left, the
-// other adds the rest, and owns them.
+// other adds the rest.
 //
-// The list stops at `limit` items, and the rankings are only read as far as that takes. For a fair
-// trial, keep it at or below each ranking's count of distinct items. Past that, one may outlast the
-// other and own more of the list, even if it isn't the longer.
+// A ranking owns its picks down to the fair depth, which is the smaller of the rankings' counts of
+// distinct items. Neither owns a later position, since one could win there by outlasting the other.
+//
+// The list stops at `limit` items, and neither ranking is read past that many distinct items.
 pub fn blend<Item: Copy, Id: Key>(
   a: [Item],
   b: [Item],
@@ -73,18 +75,32 @@ pub fn blend<Item: Copy, Id: Key>(
     every n in 0..=result.items.size {
       if has_items_left(a, result.items[..n], identity)
           and has_items_left(b, result.items[..n], identity) {
-        is_balanced(result.owners[..n])
+        is_balanced(expected.pickers[..n])
       }
     }
   }
 
+  // A ranking owns what it picked above the fair depth, and nothing else.
+  claim if succeeds {
+    every at, owner in result.owners {
+      owner == if at < fair_depth(a, b, identity) { expected.pickers[at] } else { :neither }
+    }
+  }
+
+  depth = fair_depth_within(a, b, identity, limit)
+  spec var pickers = List<Owner>()
   var items = List<Item>(), owners = List<Owner>(), shown = Set<Id>()
   var next_a: Size = 0, next_b: Size = 0, picks_a: Size = 0, picks_b: Size = 0
   while items.size < limit {
     invariant drafted(a, b, identity, flips, items.size) returns so_far
       and identical(items, so_far.items)
+      and pickers == so_far.pickers
       and owners == so_far.owners
-    invariant owners.size == items.size and items.size <= limit
+    invariant owners.size == items.size and pickers.size == items.size and items.size <= limit
+    invariant every at, owner in owners {
+      owner == if at < depth { pickers[at] } else { :neither }
+    }
+
     invariant every id: Id {
       shown.has(id) == any item in items { identity(item) == id }
     }
@@ -92,11 +108,11 @@ pub fn blend<Item: Copy, Id: Key>(
     invariant has_no_repeats(items, identity)
     invariant next_a <= a.size and every at in 0..next_a { is_among(a[at], items, identity) }
     invariant next_b <= b.size and every at in 0..next_b { is_among(b[at], items, identity) }
-    invariant picks_a == owners.count_of(:a) and picks_b == owners.count_of(:b)
+    invariant picks_a == pickers.count_of(:a) and picks_b == pickers.count_of(:b)
     invariant picks_a <= next_a and picks_b <= next_b and picks_a + picks_b <= items.size
     invariant every n in 0..=items.size {
       if has_items_left(a, items[..n], identity) and has_items_left(b, items[..n], identity) {
-        is_balanced(owners[..n])
+        is_balanced(pickers[..n])
       }
     }
 
@@ -116,7 +132,7 @@ pub fn blend<Item: Copy, Id: Key>(
       a_has_more
     }
 
-    prove (picks_a == 0 and picks_b == 0) == owners.all(owner => owner == :neither)
+    prove (picks_a == 0 and picks_b == 0) == pickers.all(picker => picker == :neither)
     is_shared = picks_a == 0
       and picks_b == 0
       and a_has_more
@@ -125,20 +141,49 @@ pub fn blend<Item: Copy, Id: Key>(
 
     item = if is_from_a { a[next_a] } else { b[next_b] }
     if is_from_a { next_a += 1 } else { next_b += 1 }
+    picker: Owner = if is_shared { :neither } else if is_from_a { :a } else { :b }
+    if picker == :a { picks_a += 1 }
+    if picker == :b { picks_b += 1 }
+    spec pickers += [picker]
+    owners.push(if items.size < depth { picker } else { :neither })
     shown.put(identity(item))
     items.push(item)
-    if is_shared {
-      owners.push(:neither)
-    } else if is_from_a {
-      owners.push(:a)
-      picks_a += 1
-    } else {
-      owners.push(:b)
-      picks_b += 1
-    }
   }
 
   Blend { items, owners }
+}
+
+// Returns the fair depth, or `limit` if that's smaller. A ranking is only read on while the other
+// has shown as many distinct items, so a long tail of repeats costs nothing unless it matters.
+fn fair_depth_within<Item, Id: Key>(
+  a: [Item],
+  b: [Item],
+  identity: pure fn(Item) -> Id,
+  limit: Size,
+) -> Size {
+  claim result == min(fair_depth(a, b, identity), limit)
+
+  var seen_a = Set<Id>(), seen_b = Set<Id>(), next_a: Size = 0, next_b: Size = 0
+  loop {
+    decreases (a.size - next_a) + (b.size - next_b)
+
+    depth = min(seen_a.size, seen_b.size)
+    needs_a = seen_a.size == depth
+    needs_b = seen_b.size == depth
+    if depth == limit or (needs_a and next_a == a.size) or (needs_b and next_b == b.size) {
+      return depth
+    }
+
+    if needs_a {
+      seen_a.put(identity(a[next_a]))
+      next_a += 1
+    }
+
+    if needs_b {
+      seen_b.put(identity(b[next_b]))
+      next_b += 1
+    }
+  }
 }
 
 // Returns the first position from `start` on whose item isn't shown, or else the ranking's size.

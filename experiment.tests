@@ -11,9 +11,10 @@ fn searching(a: Str, b: Str, flips: [Bool], chosen: [Int]) -> Search<Text> {
 fn sample_searches() -> List<Search<Text>> {
   [
     searching("tea green pots", "tea towels green", [false, true], [2]),  // a picked /green.
-    searching("tea mug", "mug tea", [true], [0, 0]),                      // a picked /tea.
-    searching("tea", "tea pots", [true], [0, 1]),                         // b picked /pots.
-    searching("tea tea mug pots", "tea mug tea jars", [true], [1]),       // /mug is in the opening.
+    searching("tea mug", "mug tea", [true], [0, 0]),  // a picked /tea.
+    searching("tea mug", "tea pots", [false], [0, 1]),  // b picked /pots.
+    searching("tea", "tea pots", [true], [0, 1]),  // /pots is below the fair depth.
+    searching("tea tea mug pots", "tea mug tea jars", [true], [1]),  // /mug is in the opening.
   ]
 }
 
@@ -26,8 +27,8 @@ test "swapping the rankings and the flips exchanges the wins and the losses" {
     flips: search.flips.map(flip => not flip),
   })
 
-  expect run(searches, url => url) == Tally { wins: 2, losses: 1, ties: 1 }
-  expect run(swapped, url => url) == Tally { wins: 1, losses: 2, ties: 1 }
+  expect run(searches, url => url) == Tally { wins: 2, losses: 1, ties: 2 }
+  expect run(swapped, url => url) == Tally { wins: 1, losses: 2, ties: 2 }
 }
 
 test "choices in a shared opening change nothing, even if a ranking repeats part of it" {
@@ -35,7 +36,12 @@ test "choices in a shared opening change nothing, even if a ranking repeats part
   in_opening = [0, 1].filter(position => ((habit >> position) & 1) == 1)
   later: List<List<Int>> = [[2], [2], [3], [], [2, 3], []]
   searches = later.map(
-    chosen => searching("tea tea mug pots", "tea mug tea jars", [true], in_opening + chosen)
+    chosen => searching(
+      "tea tea mug pots cups",
+      "tea mug tea jars lids",
+      [true],
+      in_opening + chosen,
+    )
   )
   expect run(searches, url => url) == Tally { wins: 2, losses: 1, ties: 3 }
 }

@@ -3,7 +3,7 @@
 
 import json
 import ./teamdraft {
-  Owner, Tally, Trial, best_left, blend, drafted, has_items_left, is_among, tally,
+  Owner, Tally, Trial, best_left, blend, drafted, fair_depth, has_items_left, is_among, tally,
 }
 
 pub spec fn mirrored(owner: Owner) -> Owner {
@@ -85,7 +85,8 @@ pub spec fn may_own<Item, Id: Key>(
   }
 }
 
-// An item that only one ranking offered is never credited to the other, or to neither.
+// An item that only one ranking offered is never credited to the other, or, above the fair depth,
+// to neither.
 pub proof fn owners_offered_their_items<Item: Copy, Id: Key>(
   a: [Item],
   b: [Item],
@@ -94,7 +95,13 @@ pub proof fn owners_offered_their_items<Item: Copy, Id: Key>(
   limit: Size,
 ) {
   claim if blend(a, b, identity, flips, limit) returns blended {
-    every at, item in blended.items { may_own(blended.owners[at], item, a, b, identity) }
+    every at, item in blended.items {
+      if at < fair_depth(a, b, identity) {
+        may_own(blended.owners[at], item, a, b, identity)
+      } else {
+        blended.owners[at] == :neither
+      }
+    }
   }
 
   picks_come_from_their_rankings(a, b, identity, flips, limit)

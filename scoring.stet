@@ -6,7 +6,7 @@ part of teamdraft
 // and in any order.
 pub data Trial is Json { owners: List<Owner>, chosen: List<Int> }
 
-// How many of a trial's chosen items each ranking picked.
+// How many of a trial's chosen items each ranking owns.
 pub data Credit { a: Size, b: Size }
 
 // How a trial went for ranking `a`, so a loss is a win for `b`.

@@ -6,7 +6,6 @@ import teamdraft { Blend, Tally, Trial }
 // `appeal` is the chance that a visitor chooses the page, which a real team wouldn't know.
 data Page { url: Text, appeal: F64 }
 
-// Each ranking has this many different pages, so neither runs out and the trials are fair.
 const page_size = 5
 
 const shop = Page { url: "/tea", appeal: 0.6 }

@@ -28,13 +28,14 @@ StuckCoin is Random {
   fn bytes(self, _n: Int) -> List<u8> { panic("the example only flips coins") }
 }
 
-test "opposite flips give each position to the other ranking" (pages_a: [Page], pages_b: [Page]) {
+test "a page is full, and opposite flips exchange its owners" (pages_a: [Page], pages_b: [Page]) {
   a = pages_a.map(page => Hit { url: "/{page}" })
   b = pages_b.map(page => Hit { url: "/{page}" })
   heads = with Random = StuckCoin { side: 0 } { page_for(a, b).owners }
   tails = with Random = StuckCoin { side: 1 } { page_for(a, b).owners }
   expect heads.map(owner => owner == :a) == tails.map(owner => owner == :b)
   expect heads.map(owner => owner == :b) == tails.map(owner => owner == :a)
+  expect heads.size == min(10, Set.of(pages_a + pages_b).size)
 }
 END
 stet test

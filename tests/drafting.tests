@@ -1,4 +1,4 @@
-import teamdraft { OutOfFlips, blend, flips_needed }
+import teamdraft { Credit, OutOfFlips, Trial, blend, flips_needed }
 
 // Blends rankings of letters, and spells the result as the list and then its owners, with a
 // dash for neither.
@@ -9,44 +9,79 @@ fn spelled(a: Str, b: Str, flips: [Bool], limit: Size = Size.largest()) -> Text 
 }
 
 test "each round's flip says who goes first" {
-  expect spelled("PQ", "XY", [true, true]) == "PXQY abab"
-  expect spelled("PQ", "XY", [true, false]) == "PXYQ abba"
-  expect spelled("PQ", "XY", [false, true]) == "XPQY baab"
-  expect spelled("PQ", "XY", [false, false]) == "XPYQ baba"
+  expect spelled("PQRS", "WXYZ", [true, true], limit: 4) == "PWQX abab"
+  expect spelled("PQRS", "WXYZ", [true, false], limit: 4) == "PWXQ abba"
+  expect spelled("PQRS", "WXYZ", [false, true], limit: 4) == "WPQX baab"
+  expect spelled("PQRS", "WXYZ", [false, false], limit: 4) == "WPXQ baba"
+}
+
+test "below the fair depth, the flips still say who goes first" {
+  expect spelled("PQ", "XY", [true, true]) == "PXQY ab--"
+  expect spelled("PQ", "XY", [true, false]) == "PXYQ ab--"
+  expect spelled("PQ", "XY", [false, true]) == "XPQY ba--"
+  expect spelled("PQ", "XY", [false, false]) == "XPYQ ba--"
+}
+
+test "neither ranking owns a position below the fair depth" {
+  expect spelled("PQR", "XPQ", [true, true]) == "PXQR aba-"
+  expect spelled("PQR", "XPQ", [true, false]) == "PXQR abb-"
+  expect spelled("", "XY", []) == "XY --"
+}
+
+test "repeats don't add to the fair depth" { expect spelled("PPP", "XYZ", [false]) == "XPYZ b---" }
+
+test "a choice below the fair depth is valid, and earns nothing" {
+  flips = [true, false, true]
+  expect spelled("ABC", "XYZ", flips) == "AXYBCZ abb---"
+
+  owners = blend("ABC".bytes, "XYZ".bytes, letter => letter, flips).owners
+  trial = Trial { owners, chosen: [1, 3, 4] }
+  expect trial.credit() == Credit { a: 0, b: 1 }
+  expect trial.outcome() == :loss
 }
 
 test "a ranking whose best item is taken adds its next best" {
-  expect spelled("PQRS", "QRPT", [true, false]) == "PQRST abbab"
+  expect spelled("PQRS", "QRPT", [true, false]) == "PQRST abba-"
 }
 
 test "a ranking that repeats an item shows it once, and loses no turn" {
-  expect spelled("PPPQ", "XY", [true, true]) == "PXQY abab"
+  expect spelled("PPPQ", "XY", [true, true]) == "PXQY ab--"
+  expect spelled("PPPQRS", "WXYZ", [true, true], limit: 4) == "PWQX abab"
 }
 
 test "when one ranking runs out, the other adds the rest without flips" {
-  expect spelled("P", "XYZ", [true]) == "PXYZ abbb"
-  expect spelled("PQR", "", []) == "PQR aaa"
+  expect spelled("P", "XYZ", [true]) == "PXYZ a---"
+  expect spelled("PQR", "", []) == "PQR ---"
   expect spelled("", "", []) == " "
 }
 
 test "running out of flips is a failure, and spare ones are ignored" {
   expect spelled("PQ", "XY", [true]) fails OutOfFlips { given: 1 }
   expect "{OutOfFlips { given: 1 }}" == "the draft needs more than 1 flip"
-  expect spelled("P", "X", [false, true, true]) == "XP ba"
+  expect spelled("P", "X", [false, true, true]) == "XP b-"
 }
 
 test "a shared opening belongs to neither, and uses up no turn or flip" {
-  expect spelled("OPQ", "OXY", [true, false]) == "OPXYQ -abba"
+  expect spelled("OPQ", "OXY", [true, false]) == "OPXYQ -ab--"
   expect spelled("PQR", "PQR", [false]) == "PQR ---"
-  expect spelled("PQ", "PQRS", [true]) == "PQRS --bb"
+  expect spelled("PQ", "PQRS", [true]) == "PQRS ----"
 }
 
 test "a repeat doesn't end the shared opening" {
-  expect spelled("PPQR", "PQPX", [true]) == "PQRX --ab"
+  expect spelled("PPQR", "PQPX", [true]) == "PQRX --a-"
 }
 
 test "agreeing again after a difference isn't part of the opening" {
   expect spelled("PQRS", "QPRS", [true, false]) == "PQRS abba"
+}
+
+test "a shared opening counts toward the fair depth" {
+  a = "ABCDE".chars.map(letter => (letter, "a"))
+  b = "ABCDEFGHIJ".chars.map(letter => (letter, "b"))
+  blended = blend(a, b, item => item.0, [true], limit: 10)
+  expect blended.items == a + b[5..]
+  expect blended.owners == List.filled(10, :neither)
+  expect Trial { owners: blended.owners, chosen: [7] }.outcome() == :tie
 }
 
 test "the list stops at its limit, even inside a round or the opening" {
@@ -99,6 +134,19 @@ test "a short list doesn't read the rest of long rankings" {
   b = List.filled_by(1000, i => 2 * i + 1)
   blended = blend(a, b, n => if n < 10 { n } else { panic("read too far") }, [true, true], limit: 4)
   expect blended.items == [0, 1, 2, 3]
+}
+
+test "a long run of repeats isn't read once the other ranking has set the fair depth" {
+  (short, repeating) = ([7, 7, 7, 7], [1, 2] + List.filled(1000, 3) + [99])
+  is_swapped = each(false, true)
+  blended = blend(
+    if is_swapped { repeating[..] } else { short[..] },
+    if is_swapped { short[..] } else { repeating[..] },
+    n => if n < 10 { n } else { panic("read too far") },
+    [is_swapped],
+    limit: 4,
+  )
+  expect blended.items == [1, 7, 2, 3]
 }
 
 test "long rankings in opposite orders meet in the middle" {

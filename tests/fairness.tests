@@ -26,3 +26,14 @@ test "a ranking doesn't win by being longer" {
   expect tally_of_blind_choices("ABC", "QRSTUVWXYZ", 3, limit: 10)
     == Tally { wins: 12, losses: 12, ties: 56 }
 }
+
+test "a ranking doesn't win by outlasting a longer one" {
+  expect tally_of_blind_choices("PQRS", "XYZPQR", 4) == Tally { wins: 32, losses: 32, ties: 48 }
+}
+
+test "a list that stops at the fair depth has an owner for each position" {
+  expect tally_of_blind_choices("PQR", "XPQ", 4, limit: 3)
+    == Tally { wins: 24, losses: 24, ties: 0 }
+  expect tally_of_blind_choices("PQRS", "XYZPQR", 4, limit: 4)
+    == Tally { wins: 32, losses: 32, ties: 0 }
+}

@@ -60,7 +60,11 @@ fn model_blend(a: [Hit], b: [Hit], flips: [Bool], limit: Size) -> Blend<Hit> {
   }
 
   picks = model.picks.first_items(limit)
-  Blend { items: picks.map(pick => pick.0), owners: picks.map(pick => pick.1) }
+  fair_depth = min(Set.of(a.map(hit => hit.page)).size, Set.of(b.map(hit => hit.page)).size)
+  Blend {
+    items: picks.map(pick => pick.0),
+    owners: List.filled_by(picks.size, at => if at < fair_depth { picks[at].1 } else { :neither }),
+  }
 }
 
 fn low_bits(bits: Int, count: Size) -> List<Bool> {
@@ -191,22 +195,4 @@ test "visits that are blended by URL, logged and merged each day give the model'
     losses: leads.count(lead => lead < 0),
     ties: leads.count(lead => lead == 0),
   }
-}
-
-// One trial for each way that the flips can fall and each position that a person can choose.
-fn tally_of_blind_choices(a: Str, b: Str, limit: Size = Size.largest()) -> Tally {
-  var total = Tally.new()
-  for bits in 0..16 {
-    owners = blend(a.bytes, b.bytes, letter => letter, low_bits(bits, 4), limit).owners
-    for position in 0..owners.size { total.add(Trial { owners, chosen: [position] }) }
-  }
-
-  total
-}
-
-test "without a limit, blind choices can favor a ranking of the same size, or a shorter one" {
-  expect tally_of_blind_choices("PQR", "XPQ") == Tally { wins: 40, losses: 24, ties: 0 }
-  expect tally_of_blind_choices("PQR", "XPQ", 3) == Tally { wins: 24, losses: 24, ties: 0 }
-  expect tally_of_blind_choices("PQRS", "XYZPQR") == Tally { wins: 64, losses: 48, ties: 0 }
-  expect tally_of_blind_choices("PQRS", "XYZPQR", 4) == Tally { wins: 32, losses: 32, ties: 0 }
 }

@@ -3,7 +3,7 @@ import teamdraft { BadTrial, Credit, NoSuchPosition, Owner, Tally, Trial, tally 
 
 fn choosing(chosen: [Int]) -> Trial { Trial { owners: [:neither, :a, :b, :b, :a], chosen } }
 
-test "the ranking that picked more of the chosen items wins" {
+test "the ranking that owns more of the chosen items wins" {
   expect choosing([4, 2, 1]).credit() == Credit { a: 2, b: 1 }
   expect choosing([4, 2, 1]).outcome() == :win
   expect choosing([3]).outcome() == :loss
