@@ -37,3 +37,19 @@ test "a list that stops at the fair depth has an owner for each position" {
   expect tally_of_blind_choices("PQRS", "XYZPQR", 4, limit: 4)
     == Tally { wins: 32, losses: 32, ties: 0 }
 }
+
+data Hit { url: Text, has_poor_snippet: Bool = false }
+
+test "a ranking doesn't win because people pass over its version of the opening" {
+  a = [Hit { url: "S", has_poor_snippet: true }, Hit { url: "A" }, Hit { url: "B" }]
+  b = [Hit { url: "S" }, Hit { url: "X" }, Hit { url: "Y" }]
+
+  var total = Tally.new()
+  for flips in all_flips(3) {
+    shown = blend(a, b, hit => hit.url, flips)
+    position = if shown.items[0].has_poor_snippet { 1 } else { 0 }
+    total.add(Trial { owners: shown.owners, chosen: [position] })
+  }
+
+  expect total == Tally { wins: 2, losses: 2, ties: 4 }
+}
