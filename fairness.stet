@@ -1,8 +1,9 @@
-// Shows that no position in a list favors either ranking. Like laws.stet, this is only here for its
-// proofs.
+// Shows that neither a position nor a version of the opening favors either ranking. Like laws.stet,
+// this is only here for its proofs.
 
+import ./experiment { opens_with }
 import ./laws { mirrored }
-import ./teamdraft { blend, drafted, has_items_left }
+import ./teamdraft { best_left, blend, drafted, has_items_left }
 
 // At any limit, the opposite flips give each position that one ranking owned to the other. So with
 // fair coins, each is as likely to own it.
@@ -29,7 +30,51 @@ pub proof fn opposite_flips_exchange_the_owners<Item: Copy, Id: Key + Copy>(
   owners_are_kept(a, b, identity, opposite, depth, limit)
 }
 
-// The rest are steps toward that law.
+// The rankings share an opening, and this is all of it.
+pub spec fn is_whole_opening<Item, Id: Key>(
+  opening: [Item],
+  a: [Item],
+  b: [Item],
+  identity: fn(Item) -> Id,
+) -> Bool {
+  opening.size > 0
+    and opens_with(a, opening, identity)
+    and opens_with(b, opening, identity)
+    and not (best_left(a, opening, identity) is some(from_a)
+      and best_left(b, opening, identity) is some(from_b)
+      and identity(from_a) == identity(from_b))
+}
+
+// The opening's flip shows `a`'s versions of it or `b`'s, and changes nothing else. So however
+// people react to a version, it tells nothing of who owns what they go on to choose.
+pub proof fn opening_flip_only_picks_versions<Item: Copy, Id: Key>(
+  a: [Item],
+  b: [Item],
+  identity: pure fn(Item) -> Id,
+  opening: [Item],
+  heads: [Bool],
+  tails: [Bool],
+  limit: Size,
+) {
+  require is_whole_opening(opening, a, b, identity)
+  require heads.first() == true and tails.first() == false and heads[1..] == tails[1..]
+
+  claim (blend(a, b, identity, heads, limit) succeeds)
+    == (blend(a, b, identity, tails, limit) succeeds)
+  claim if blend(a, b, identity, heads, limit) returns one
+      and blend(a, b, identity, tails, limit) returns other {
+    other.owners == one.owners and every at in 0..one.items.size {
+      if at < opening.size {
+        identical(one.items.get(at), best_left(a, opening[..at], identity))
+          and identical(other.items.get(at), best_left(b, opening[..at], identity))
+      } else {
+        identical(other.items[at], one.items[at])
+      }
+    }
+  }
+}
+
+// The rest are steps toward those laws.
 
 // The ranking offers each of these identities, and they all differ.
 spec fn offers_all<Item, Id: Key>(ranking: [Item], ids: [Id], identity: fn(Item) -> Id) -> Bool {

@@ -77,6 +77,10 @@ proof fn cite_laws<Item: Copy, Id: Key + Copy>(
 ) {
   opposite = flips.map(flip => not flip)
   fairness.opposite_flips_exchange_the_owners(a, b, identity, flips, opposite, limit)
+  if fairness.is_whole_opening(a, a, b, identity) {
+    fairness.opening_flip_only_picks_versions(a, b, identity, a, [true], [false], limit)
+  }
+
   laws.swapping_mirrors_the_owners(a, b, identity, flips, opposite, limit)
   laws.shared_opening_has_no_owner(a, b, identity, 0, flips, limit)
   laws.owners_offered_their_items(a, b, identity, flips, limit)
