@@ -41,7 +41,7 @@ The rankings are called `a` and `b`. **Wins and losses are `a`'s.**
 | Call | What it does |
 |-|-|
 | `blend(a, b, identity, flips, limit)` | Returns the `items` to show, and their `owners`: `:a`, `:b` or `:neither`. Fails with `OutOfFlips` if it needs more flips. `limit` is optional. |
-| `flips_needed(a.size, b.size, limit)` | Returns a number of flips that's always enough. Spare ones are ignored. |
+| `flips_needed(a.size, b.size, limit)` | Returns a number of flips that's always enough: the smallest of the two sizes and `limit / 2 + 1`, or 0 for a limit of 0. Spare ones are ignored. |
 | `Trial { owners, chosen }` | One showing of a list, with the positions that were chosen, counted from 0. |
 | `trial.credit()` | Counts the chosen items that each ranking owns. An item that's chosen twice counts once. Fails with `NoSuchPosition` if a position isn't in the list. |
 | `trial.outcome()` | Returns `:win`, `:loss` or `:tie`, by which ranking has more credit. Choosing nothing is a tie. |
@@ -54,13 +54,19 @@ later. A trial looks like `{"owners":["neither","b","a"],"chosen":[2]}`.
 
 ## The draft
 1. The list opens with the items that both rankings start with, in the same order. Their owner is
-   `:neither`, and they use up no turns.
+   `:neither`, and they use up no turns. The opening's flip shows `a`'s versions of them if it's true,
+   and `b`'s if it's false.
 2. In each round after that, both rankings add their best item that isn't shown yet. `a` goes first
    if the round's flip is true, and `b` does if it's false.
 3. When one ranking has nothing left, the other adds the rest.
 4. A ranking owns its picks down to the *fair depth*, which is the smaller of the two rankings' counts
    of distinct items. The opening's positions count toward it. Every later position's owner is
    `:neither`, whoever picked its item, so choosing it is valid and earns nothing.
+
+**Which flip does what.** A shared opening, however long, has the first flip, and the rounds use the
+flips from the second on. With no shared opening, the rounds start at the first. No flips are used
+once a ranking has run out. Flips that were logged before the opening had its own may give a
+different list where there's an opening, or be one too few.
 
 Items are the same if `identity` gives equal values for them. It may return anything that can be a
 Set's key. Neither ranking is read past its first `limit` distinct items, so a short list from long
@@ -74,9 +80,8 @@ outlasts the other would own more of the list, and win even if people chose at r
 compared with one that returns 10 on the top 3 positions alone, and one that returns nothing always
 ties. If that matters to you, measure it separately.
 
-**Show an item the same way whichever ranking supplied it.** In a shared opening, you get the version
-of the ranking that picks next. So if one ranking's version has a worse snippet, and people read on
-past it, that ranking wins the trial.
+The rankings may hold different versions of an item, such as with different snippets. Whose version
+of the opening is shown says nothing about who picks next, so passing over it favors neither.
 
 ## What's proved
 Of one blend ([drafting.stet](drafting.stet), [laws.stet](laws.stet), [fairness.stet](fairness.stet)):

@@ -69,9 +69,9 @@ pub spec fn after_turn<Item, Id: Key>(
     (some(item), none) => with_pick(draft, item, :a, depth)
     (none, some(item)) => with_pick(draft, item, :b, depth)
     (some(from_a), some(from_b)) => {
-      turn = whose_turn(draft.pickers, flips)
       is_shared =
         draft.pickers.all(picker => picker == :neither) and identity(from_a) == identity(from_b)
+      turn = if is_shared { favored_by(flips, 0) } else { whose_turn(draft.pickers, flips) }
       with_pick(
         draft,
         if turn == :a { from_a } else { from_b },
@@ -106,6 +106,12 @@ pub spec fn with_pick<Item>(
 pub spec fn whose_turn(pickers: [Owner], flips: [Bool]) -> Owner fails NoFlip {
   if pickers.count_of(:a) < pickers.count_of(:b) { return :a }
   if pickers.count_of(:b) < pickers.count_of(:a) { return :b }
-  flip = flips.get(pickers.count_of(:a)) else fail NoFlip {}
+
+  // An opening took the first flip, and each earlier round took one.
+  favored_by(flips, Int(pickers.has(:neither)) + pickers.count_of(:a))
+}
+
+pub spec fn favored_by(flips: [Bool], index: Int) -> Owner fails NoFlip {
+  flip = flips.get(index) else fail NoFlip {}
   if flip { :a } else { :b }
 }

@@ -22,21 +22,22 @@ OutOfFlips is Shown {
 // Returns a number of flips that's enough to blend any rankings of these sizes.
 pub fn flips_needed(a_size: Size, b_size: Size, limit: Size = Size.largest()) -> Size {
   // `blend` claims that it's enough, which any huge number would be.
-  claim result <= a_size and result <= b_size and 2 * result <= limit + 1
+  claim result <= a_size and result <= b_size and result <= limit and 2 * result <= limit + 2
 
-  min(min(a_size, b_size), limit.ceil_div(2))
+  if limit == 0 { return 0 }
+  min(min(a_size, b_size), limit / 2 + 1)
 }
 
 // Blends the rankings `a` and `b`, which each have their best item first. Two items are the same if
 // `identity` gives equal values for them.
 //
 // The list opens with the items that both rankings start with, in the same order. Neither owns
-// them, and they use up no turns. If their two versions of such an item differ, the first flip says
-// whose is shown.
+// them, and they use up no turns. Such an opening, however long, takes the first flip, which shows
+// `a`'s versions of its items if it's true, and `b`'s if it's false.
 //
-// Then in each round, both rankings add their best item that isn't shown yet. `a` goes first in
-// round n if `flips[n]` is true, and `b` does if it's false. Once a ranking has nothing left, the
-// other adds the rest.
+// Then in each round, both rankings add their best item that isn't shown yet. Each round takes the
+// next flip, and `a` goes first if it's true. Once a ranking has nothing left, the other adds the
+// rest, with no flips.
 //
 // A ranking owns its picks down to the fair depth, which is the smaller of the rankings' counts of
 // distinct items. Neither owns a later position, since one could win there by outlasting the other.
@@ -91,6 +92,7 @@ pub fn blend<Item: Copy, Id: Key>(
   spec var pickers = List<Owner>()
   var items = List<Item>(), owners = List<Owner>(), shown = Set<Id>()
   var next_a: Size = 0, next_b: Size = 0, picks_a: Size = 0, picks_b: Size = 0
+  var has_opening = false
   while items.size < limit {
     invariant drafted(a, b, identity, flips, items.size) returns so_far
       and identical(items, so_far.items)
@@ -109,7 +111,9 @@ pub fn blend<Item: Copy, Id: Key>(
     invariant next_a <= a.size and every at in 0..next_a { is_among(a[at], items, identity) }
     invariant next_b <= b.size and every at in 0..next_b { is_among(b[at], items, identity) }
     invariant picks_a == pickers.count_of(:a) and picks_b == pickers.count_of(:b)
-    invariant picks_a <= next_a and picks_b <= next_b and picks_a + picks_b <= items.size
+    invariant has_opening == pickers.has(:neither)
+    invariant picks_a + Int(has_opening) <= next_a and picks_b + Int(has_opening) <= next_b
+    invariant picks_a + picks_b + Int(has_opening) <= items.size
     invariant every n in 0..=items.size {
       if has_items_left(a, items[..n], identity) and has_items_left(b, items[..n], identity) {
         is_balanced(pickers[..n])
@@ -126,12 +130,6 @@ pub fn blend<Item: Copy, Id: Key>(
     prove identical(best_left(b, items, identity), b.get(next_b))
     if not a_has_more and not b_has_more { break }
 
-    is_from_a = if a_has_more and b_has_more {
-      is_turn_of_a(picks_a, picks_b, flips)
-    } else {
-      a_has_more
-    }
-
     prove (picks_a == 0 and picks_b == 0) == pickers.all(picker => picker == :neither)
     is_shared = picks_a == 0
       and picks_b == 0
@@ -139,11 +137,24 @@ pub fn blend<Item: Copy, Id: Key>(
       and b_has_more
       and identity(a[next_a]) == identity(b[next_b])
 
+    is_from_a = if is_shared {
+      flip_at(0, flips)
+    } else if a_has_more and b_has_more {
+      is_turn_of_a(picks_a, picks_b, has_opening, flips)
+    } else {
+      a_has_more
+    }
+
     item = if is_from_a { a[next_a] } else { b[next_b] }
-    if is_from_a { next_a += 1 } else { next_b += 1 }
+    if is_from_a or is_shared { next_a += 1 }
+    if not is_from_a or is_shared { next_b += 1 }
     picker: Owner = if is_shared { :neither } else if is_from_a { :a } else { :b }
-    if picker == :a { picks_a += 1 }
-    if picker == :b { picks_b += 1 }
+    match picker {
+      :a => picks_a += 1
+      :b => picks_b += 1
+      :neither => has_opening = true
+    }
+
     spec pickers += [picker]
     owners.push(if items.size < depth { picker } else { :neither })
     shown.put(identity(item))
@@ -202,7 +213,11 @@ fn skip_shown<Item, Id: Key>(
 }
 
 // The ranking that's behind finishes the round. If they're level, the next flip starts a new one.
-fn is_turn_of_a(picks_a: Size, picks_b: Size, flips: [Bool]) -> Bool {
+fn is_turn_of_a(picks_a: Size, picks_b: Size, has_opening: Bool, flips: [Bool]) -> Bool {
   if picks_a != picks_b { return picks_a < picks_b }
-  flips.get(picks_a) else fail OutOfFlips { given: flips.size }
+  flip_at(picks_a + Int(has_opening), flips)
+}
+
+fn flip_at(index: Int, flips: [Bool]) -> Bool {
+  flips.get(index) else fail OutOfFlips { given: flips.size }
 }

@@ -10,11 +10,12 @@ fn searching(a: Str, b: Str, flips: [Bool], chosen: [Int]) -> Search<Text> {
 
 fn sample_searches() -> List<Search<Text>> {
   [
-    searching("tea green pots", "tea towels green", [false, true], [2]),  // a picked /green.
+    searching("tea green pots", "tea towels green", [true, false, true], [2]),  // a picked /green.
     searching("tea mug", "mug tea", [true], [0, 0]),  // a picked /tea.
-    searching("tea mug", "tea pots", [false], [0, 1]),  // b picked /pots.
+    searching("tea mug", "tea pots", [true, false], [0, 1]),  // b picked /pots.
     searching("tea", "tea pots", [true], [0, 1]),  // /pots is below the fair depth.
-    searching("tea tea mug pots", "tea mug tea jars", [true], [1]),  // /mug is in the opening.
+    // /mug is in the opening.
+    searching("tea tea mug pots", "tea mug tea jars", [true, true], [1]),
   ]
 }
 
@@ -39,7 +40,7 @@ test "choices in a shared opening change nothing, even if a ranking repeats part
     chosen => searching(
       "tea tea mug pots cups",
       "tea mug tea jars lids",
-      [true],
+      [true, true],
       in_opening + chosen,
     )
   )

@@ -1,9 +1,12 @@
-import teamdraft { Credit, OutOfFlips, Trial, blend, flips_needed }
+import teamdraft { Blend, Credit, OutOfFlips, Trial, blend, flips_needed }
 
 // Blends rankings of letters, and spells the result as the list and then its owners, with a
 // dash for neither.
 fn spelled(a: Str, b: Str, flips: [Bool], limit: Size = Size.largest()) -> Text {
-  blended = blend(a.bytes, b.bytes, letter => letter, flips, limit)
+  spelling(blend(a.bytes, b.bytes, letter => letter, flips, limit))
+}
+
+fn spelling(blended: Blend<u8>) -> Text {
   marks = blended.owners.map(owner => if owner == :neither { "-" } else { owner.name })
   "{blended.items.utf8_lossy()} {marks.join("")}"
 }
@@ -61,14 +64,21 @@ test "running out of flips is a failure, and spare ones are ignored" {
   expect spelled("P", "X", [false, true, true]) == "XP b-"
 }
 
-test "a shared opening belongs to neither, and uses up no turn or flip" {
-  expect spelled("OPQ", "OXY", [true, false]) == "OPXYQ -ab--"
+test "a shared opening belongs to neither, and uses up no turn" {
+  expect spelled("OPQ", "OXY", [true, true, false]) == "OPXYQ -ab--"
+  expect spelled("OPQRS", "OWXYZ", [true, true, false], limit: 5) == "OPWXQ -abba"
   expect spelled("PQR", "PQR", [false]) == "PQR ---"
   expect spelled("PQ", "PQRS", [true]) == "PQRS ----"
 }
 
+test "an opening's flip isn't enough for the round after it" {
+  expect spelled("SAB", "SXY", [true], limit: 1) == "S -"
+  expect spelled("SAB", "SXY", [true], limit: 2) fails OutOfFlips { given: 1 }
+  expect spelled("SAB", "SXY", [], limit: 1) fails OutOfFlips { given: 0 }
+}
+
 test "a repeat doesn't end the shared opening" {
-  expect spelled("PPQR", "PQPX", [true]) == "PQRX --a-"
+  expect spelled("PPQR", "PQPX", [true, true]) == "PQRX --a-"
 }
 
 test "agreeing again after a difference isn't part of the opening" {
@@ -90,15 +100,32 @@ test "the list stops at its limit, even inside a round or the opening" {
   expect spelled("PQR", "XYZ", [], limit: 0) == " "
 }
 
-test "rankings with nothing in common use every flip that flips_needed asks for" {
+test "flips_needed allows for an opening, unless the limit is 0" {
+  expect [10, 9, 2, 1, 0].map(limit => flips_needed(10, 10, limit)) == [6, 5, 2, 1, 0]
+  expect flips_needed(3, 10, 10) == 3
+  expect flips_needed(10, 3) == 3
+  expect flips_needed(Size.largest(), Size.largest()) == Size.largest() / 2 + 1
+}
+
+fn expect_to_use(count: Size, a: Str, b: Str, limit: Size) {
+  _ = spelled(a, b, List.filled(count, true), limit)
+  if count > 0 {
+    expect spelled(a, b, List.filled(count - 1, true), limit) fails OutOfFlips { .. }
+  }
+}
+
+test "rankings that share just their first item use every flip that flips_needed asks for" {
+  a = "OPQR"[..each(0..=4)]
+  b = "OXYZ"[..each(0..=4)]
+  limit = each(0..=9)
+  expect_to_use(flips_needed(a.size, b.size, limit), a, b, limit)
+}
+
+test "rankings with nothing in common use one flip for each round" {
   a = "PQRS"[..each(0..=4)]
   b = "WXYZ"[..each(0..=4)]
   limit = each(0..=9)
-  needed = flips_needed(a.size, b.size, limit)
-  _ = spelled(a, b, List.filled(needed, true), limit)
-  if needed > 0 {
-    expect spelled(a, b, List.filled(needed - 1, true), limit) fails OutOfFlips { .. }
-  }
+  expect_to_use(min(min(a.size, b.size), limit.ceil_div(2)), a, b, limit)
 }
 
 data Hit { url: Text, score: F64 }
@@ -116,11 +143,19 @@ test "the first flip says whose version of a shared item is shown" {
   expect blend(a, b, hit => hit.url, [false]).items == b
 }
 
-test "the ranking whose version of the opening is shown also picks next" {
-  a = [Hit { url: "/tea", score: 0.9 }, Hit { url: "/mug", score: 0.8 }]
-  b = [Hit { url: "/tea", score: 7.0 }, Hit { url: "/pot", score: 6.0 }]
-  expect blend(a, b, hit => hit.url, [true], limit: 2).items == a
-  expect blend(a, b, hit => hit.url, [false], limit: 2).items == b
+// Like `spelled`, but `b`'s version of each letter is in lower case.
+fn spelled_with_versions(a: Str, b: Str, flips: [Bool]) -> Text {
+  spelling(blend(a.bytes, b.lower_ascii().bytes, letter => letter.lower_ascii(), flips))
+}
+
+test "an opening has a flip of its own, and the rounds use the flips after it" {
+  expect spelled_with_versions("SAB", "SXY", [true, false, true]) == "SxABy -ba--"
+  expect spelled_with_versions("SAB", "SXY", [false, false, true]) == "sxABy -ba--"
+}
+
+test "an opening has one flip, however long it is" {
+  expect spelled_with_versions("STA", "STX", [true, false]) == "STxA --b-"
+  expect spelled_with_versions("STA", "STX", [false, true]) == "stAx --a-"
 }
 
 test "items and identities may be borrowed text" {

@@ -51,12 +51,12 @@ fn model_blend(a: [Hit], b: [Hit], flips: [Bool], limit: Size) -> Blend<Hit> {
     model.show(if flips[0] { model.a[0] } else { model.b[0] }, :neither)
   }
 
-  var round = 0
+  var next_flip = if model.picks.is_empty() { 0 } else { 1 }
   while model.picks.size < limit and model.a.size + model.b.size > 0 {
-    a_goes_first = model.a.is_empty() or model.b.is_empty() or flips[round]
+    a_goes_first = model.a.is_empty() or model.b.is_empty() or flips[next_flip]
     model.take_turn(if a_goes_first { :a } else { :b })
     model.take_turn(if a_goes_first { :b } else { :a })
-    round += 1
+    next_flip += 1
   }
 
   picks = model.picks.first_items(limit)
