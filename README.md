@@ -88,15 +88,20 @@ Of one blend ([drafting.stet](drafting.stet), [laws.stet](laws.stet), [fairness.
 - No item appears twice, and only the limit can keep an item out of the list.
 - Every item and owner is the one that the draft above calls for, and no ranking owns an item that it
   didn't offer.
+- Neither ranking owns a position below the fair depth. Above it, an item that only one ranking
+  offered is that ranking's.
 - At every point in the list where both rankings have items left, their pick counts differ by at
-  most one.
+  most one, below the fair depth too.
 - Neither ranking owns an item of an opening that they share.
 - Swapping the rankings and inverting the flips gives the same list, with the owners and the credit
   mirrored.
-- Inverting just the flips gives each position that one ranking owned to the other, as far down as
-  both rankings have distinct items. So with fair coins, no position there favors either.
-- A blend ends, and doesn't run out of flips if it has as many as `flips_needed` says. That's never
-  more than the shorter ranking's size, or half the limit, rounded up.
+- At any limit, if both blends have enough flips, inverting just the flips gives each position that
+  one ranking owned to the other. So with fair coins, no position favors either.
+- The opening's flip shows `a`'s versions of it or `b`'s. Changing only that flip changes no owner,
+  no order and no later item.
+- A blend ends, and fails only if the draft needs a flip that it wasn't given. It doesn't if it has as
+  many as `flips_needed` says. That's never more than the shorter ranking's size, the limit, or half
+  the limit plus one.
 - `OutOfFlips` holds the number of flips that were given.
 
 Of scoring ([scoring.stet](scoring.stet), [laws.stet](laws.stet)):
@@ -129,7 +134,8 @@ These are only tested:
 - The failures' messages.
 - That a short list reads little of long rankings, and that `flips_needed` asks for no more than
   some rankings of those sizes use.
-- That choosing by position alone favors neither of two orders of the same items.
+- That wins and losses come out level over every way that the flips can fall, when people choose by
+  position alone or pass over a poor version of the opening. What's proved is about the owners.
 - The example at the top of this page, in a new project.
 
 That a limit, a size or a count that you supply is between 0 and 2^56 is checked in your own code, at

@@ -28,6 +28,10 @@ pub spec fn is_balanced(pickers: [Owner]) -> Bool {
 }
 
 pub spec fn without_repeats<Item, Id: Key>(ranking: [Item], identity: fn(Item) -> Id) -> [Item] {
+  claim has_no_repeats(result, identity)
+  claim every item in result { is_among(item, ranking, identity) }
+  claim every item in ranking { is_among(item, result, identity) }
+
   last = ranking.last() else return []
   before = ranking[..ranking.size - 1]
   without_repeats(before, identity) + if is_among(last, before, identity) { [] } else { [last] }
@@ -52,6 +56,15 @@ pub spec fn drafted<Item, Id: Key>(
   flips: [Bool],
   turns: Int,
 ) -> Draft<Item> fails NoFlip {
+  // A ranking owns what it picked above the fair depth, and nothing else.
+  claim if succeeds {
+    result.pickers.size == result.items.size
+      and result.owners.size == result.items.size
+      and every at, owner in result.owners {
+        owner == if at < fair_depth(a, b, identity) { result.pickers[at] } else { :neither }
+      }
+  }
+
   if turns <= 0 { return Draft { items: [], pickers: [], owners: [] } }
   after_turn(drafted(a, b, identity, flips, turns - 1), a, b, identity, flips)
 }

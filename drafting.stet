@@ -81,13 +81,6 @@ pub fn blend<Item: Copy, Id: Key>(
     }
   }
 
-  // A ranking owns what it picked above the fair depth, and nothing else.
-  claim if succeeds {
-    every at, owner in result.owners {
-      owner == if at < fair_depth(a, b, identity) { expected.pickers[at] } else { :neither }
-    }
-  }
-
   depth = fair_depth_within(a, b, identity, limit)
   spec var pickers = List<Owner>()
   var items = List<Item>(), owners = List<Owner>(), shown = Set<Id>()
@@ -99,10 +92,6 @@ pub fn blend<Item: Copy, Id: Key>(
       and pickers == so_far.pickers
       and owners == so_far.owners
     invariant owners.size == items.size and pickers.size == items.size and items.size <= limit
-    invariant every at, owner in owners {
-      owner == if at < depth { pickers[at] } else { :neither }
-    }
-
     invariant every id: Id {
       shown.has(id) == any item in items { identity(item) == id }
     }
@@ -126,8 +115,8 @@ pub fn blend<Item: Copy, Id: Key>(
     b_has_more = next_b < b.size
     prove every at in 0..next_a { is_among(a[at], items, identity) }
     prove every at in 0..next_b { is_among(b[at], items, identity) }
-    prove identical(best_left(a, items, identity), a.get(next_a))
-    prove identical(best_left(b, items, identity), b.get(next_b))
+    proof first_unshown_is_best(a, items, next_a, identity)
+    proof first_unshown_is_best(b, items, next_b, identity)
     if not a_has_more and not b_has_more { break }
 
     prove (picks_a == 0 and picks_b == 0) == pickers.all(picker => picker == :neither)
@@ -137,6 +126,7 @@ pub fn blend<Item: Copy, Id: Key>(
       and b_has_more
       and identity(a[next_a]) == identity(b[next_b])
 
+    proof stays_ended(a, b, identity, flips, items.size + 1, limit)
     is_from_a = if is_shared {
       flip_at(0, flips)
     } else if a_has_more and b_has_more {
@@ -164,8 +154,8 @@ pub fn blend<Item: Copy, Id: Key>(
   Blend { items, owners }
 }
 
-// Returns the fair depth, or `limit` if that's smaller. A ranking is only read on while the other
-// has shown as many distinct items, so a long tail of repeats costs nothing unless it matters.
+// Returns the fair depth, or `limit` if that's smaller. It doesn't read the ranking that's ahead in
+// distinct items, so a long run of repeats there costs nothing if the other ends first.
 fn fair_depth_within<Item, Id: Key>(
   a: [Item],
   b: [Item],
@@ -177,11 +167,15 @@ fn fair_depth_within<Item, Id: Key>(
   var seen_a = Set<Id>(), seen_b = Set<Id>(), next_a: Size = 0, next_b: Size = 0
   loop {
     decreases (a.size - next_a) + (b.size - next_b)
+    invariant has_seen(seen_a, a, next_a, identity) and has_seen(seen_b, b, next_b, identity)
+    invariant min(seen_a.size, seen_b.size) <= limit
 
     depth = min(seen_a.size, seen_b.size)
     needs_a = seen_a.size == depth
     needs_b = seen_b.size == depth
     if depth == limit or (needs_a and next_a == a.size) or (needs_b and next_b == b.size) {
+      proof no_fewer_than_a_prefix(a, next_a, identity)
+      proof no_fewer_than_a_prefix(b, next_b, identity)
       return depth
     }
 

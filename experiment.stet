@@ -200,7 +200,7 @@ proof fn opening_alone_gives_a_tie<Item, Id: Key>(
   draft_starts_with_the_opening(search.a, search.b, opening, identity, search.flips, search.limit)
 }
 
-proof fn draft_starts_with_the_opening<Item, Id: Key>(
+pub proof fn draft_starts_with_the_opening<Item, Id: Key>(
   a: [Item],
   b: [Item],
   opening: [Item],
@@ -212,9 +212,12 @@ proof fn draft_starts_with_the_opening<Item, Id: Key>(
 
   claim if drafted(a, b, identity, flips, turns) returns draft {
     draft.owners.size == draft.items.size
+      and draft.pickers.size == draft.items.size
       and min(turns, opening.size) <= draft.items.size <= turns
       and every at in 0..min(turns, opening.size) {
-        identity(draft.items[at]) == identity(opening[at]) and draft.owners[at] == :neither
+        identity(draft.items[at]) == identity(opening[at])
+          and draft.pickers[at] == :neither
+          and draft.owners[at] == :neither
       }
   }
 

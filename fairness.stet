@@ -3,11 +3,13 @@
 
 import ./experiment { opens_with }
 import ./laws { mirrored }
-import ./teamdraft { best_left, blend, drafted, has_items_left }
+import ./teamdraft {
+  best_left, blend, drafted, fair_depth, has_items_left, is_among, without_repeats,
+}
 
 // At any limit, the opposite flips give each position that one ranking owned to the other. So with
 // fair coins, each is as likely to own it.
-pub proof fn opposite_flips_exchange_the_owners<Item: Copy, Id: Key + Copy>(
+pub proof fn opposite_flips_exchange_the_owners<Item: Copy, Id: Key>(
   a: [Item],
   b: [Item],
   identity: pure fn(Item) -> Id,
@@ -22,12 +24,12 @@ pub proof fn opposite_flips_exchange_the_owners<Item: Copy, Id: Key + Copy>(
     other.owners == one.owners.map(mirrored)
   }
 
-  ids_a = Set.of(a.map(identity)).keys()
-  ids_b = Set.of(b.map(identity)).keys()
-  depth = min(limit, min(ids_a.size, ids_b.size))
-  opposite_drafts_mirror(a, b, ids_a, ids_b, identity, flips, opposite, depth)
-  owners_are_kept(a, b, identity, flips, depth, limit)
-  owners_are_kept(a, b, identity, opposite, depth, limit)
+  depth = min(limit, fair_depth(a, b, identity))
+  opposite_drafts_mirror(a, b, identity, flips, opposite, depth)
+  pickers_are_kept(a, b, identity, flips, depth, limit)
+  pickers_are_kept(a, b, identity, opposite, depth, limit)
+  flips_never_shorten_the_list(a, b, identity, flips, opposite, limit)
+  flips_never_shorten_the_list(a, b, identity, opposite, flips, limit)
 }
 
 // The rankings share an opening, and this is all of it.
@@ -72,51 +74,43 @@ pub proof fn opening_flip_only_picks_versions<Item: Copy, Id: Key>(
       }
     }
   }
+
+  drafts_differ_only_in_versions(a, b, identity, opening, heads, tails, limit)
 }
 
 // The rest are steps toward those laws.
 
-// The ranking offers each of these identities, and they all differ.
-spec fn offers_all<Item, Id: Key>(ranking: [Item], ids: [Id], identity: fn(Item) -> Id) -> Bool {
-  ids.all_distinct(id => id) and every id in ids {
-    any item in ranking { identity(item) == id }
-  }
-}
-
 proof fn opposite_drafts_mirror<Item, Id: Key>(
   a: [Item],
   b: [Item],
-  ids_a: [Id],
-  ids_b: [Id],
   identity: fn(Item) -> Id,
   flips: [Bool],
   opposite: [Bool],
   turns: Int,
 ) {
-  require offers_all(a, ids_a, identity) and offers_all(b, ids_b, identity)
-  require opposite == flips.map(flip => not flip) and 0 <= turns <= min(ids_a.size, ids_b.size)
+  require opposite == flips.map(flip => not flip) and 0 <= turns <= fair_depth(a, b, identity)
 
   claim if drafted(a, b, identity, flips, turns) returns one
       and drafted(a, b, identity, opposite, turns) returns other {
     one.items.size == turns
       and other.items.size == turns
-      and one.owners.size == turns
-      and other.owners == one.owners.map(mirrored)
-      and if one.owners.all(owner => owner == :neither) {
+      and one.pickers.size == turns
+      and other.pickers == one.pickers.map(mirrored)
+      and if one.pickers.all(picker => picker == :neither) {
         every at in 0..turns { identity(one.items[at]) == identity(other.items[at]) }
       }
   }
 
   if turns > 0 {
-    opposite_drafts_mirror(a, b, ids_a, ids_b, identity, flips, opposite, turns - 1)
+    opposite_drafts_mirror(a, b, identity, flips, opposite, turns - 1)
     if drafted(a, b, identity, flips, turns - 1) returns one
         and drafted(a, b, identity, opposite, turns - 1) returns other {
-      outlasts(a, ids_a, one.items, identity)
-      outlasts(b, ids_b, one.items, identity)
-      outlasts(a, ids_a, other.items, identity)
-      outlasts(b, ids_b, other.items, identity)
-      laws.counts_mirror(one.owners)
-      if one.owners.all(owner => owner == :neither) {
+      outlasts(a, one.items, identity)
+      outlasts(b, one.items, identity)
+      outlasts(a, other.items, identity)
+      outlasts(b, other.items, identity)
+      laws.counts_mirror(one.pickers)
+      if one.pickers.all(picker => picker == :neither) {
         laws.versions_are_ignored(a, one.items, other.items, identity)
         laws.versions_are_ignored(b, one.items, other.items, identity)
       }
@@ -124,20 +118,25 @@ proof fn opposite_drafts_mirror<Item, Id: Key>(
   }
 }
 
-proof fn outlasts<Item, Id: Key>(
-  ranking: [Item],
-  ids: [Id],
-  shown: [Item],
-  identity: fn(Item) -> Id,
-) {
-  require offers_all(ranking, ids, identity) and shown.size < ids.size
+proof fn outlasts<Item, Id: Key>(ranking: [Item], shown: [Item], identity: fn(Item) -> Id) {
+  require shown.size < without_repeats(ranking, identity).size
 
   claim has_items_left(ranking, shown, identity)
 
-  if not has_items_left(ranking, shown, identity) { pigeonhole(ids, id => id, shown.map(identity)) }
+  if not has_items_left(ranking, shown, identity) {
+    no_more_than(without_repeats(ranking, identity), shown, identity)
+  }
 }
 
-proof fn owners_are_kept<Item, Id: Key>(
+proof fn no_more_than<Item, Id: Key>(items: [Item], others: [Item], identity: fn(Item) -> Id) {
+  require teamdraft.has_no_repeats(items, identity) and not has_items_left(items, others, identity)
+
+  claim items.size <= others.size
+
+  pigeonhole(items.map(identity), id => id, others.map(identity))
+}
+
+proof fn pickers_are_kept<Item, Id: Key>(
   a: [Item],
   b: [Item],
   identity: fn(Item) -> Id,
@@ -149,9 +148,77 @@ proof fn owners_are_kept<Item, Id: Key>(
 
   claim if drafted(a, b, identity, flips, more) returns later {
     drafted(a, b, identity, flips, turns) returns earlier
-      and earlier.owners.size <= later.owners.size
-      and every at, owner in earlier.owners { later.owners[at] == owner }
+      and earlier.pickers.size <= later.pickers.size
+      and every at, picker in earlier.pickers { later.pickers[at] == picker }
   }
 
-  if turns < more { owners_are_kept(a, b, identity, flips, turns, more - 1) }
+  if turns < more { pickers_are_kept(a, b, identity, flips, turns, more - 1) }
+}
+
+proof fn flips_never_shorten_the_list<Item: Copy, Id: Key>(
+  a: [Item],
+  b: [Item],
+  identity: pure fn(Item) -> Id,
+  flips: [Bool],
+  other_flips: [Bool],
+  limit: Size,
+) {
+  claim if blend(a, b, identity, flips, limit) returns one
+      and blend(a, b, identity, other_flips, limit) returns other {
+    one.items.size <= other.items.size
+  }
+
+  laws.picks_come_from_their_rankings(a, b, identity, flips, limit)
+  if blend(a, b, identity, flips, limit) returns one
+      and blend(a, b, identity, other_flips, limit) returns other
+      and other.items.size < limit {
+    prove every item in one.items { is_among(item, a, identity) or is_among(item, b, identity) }
+    no_more_than(one.items, other.items, identity)
+  }
+}
+
+proof fn drafts_differ_only_in_versions<Item, Id: Key>(
+  a: [Item],
+  b: [Item],
+  identity: fn(Item) -> Id,
+  opening: [Item],
+  heads: [Bool],
+  tails: [Bool],
+  turns: Int,
+) {
+  require is_whole_opening(opening, a, b, identity) and turns >= 0
+  require heads.first() == true and tails.first() == false and heads[1..] == tails[1..]
+
+  claim (drafted(a, b, identity, heads, turns) succeeds)
+    == (drafted(a, b, identity, tails, turns) succeeds)
+  claim if drafted(a, b, identity, heads, turns) returns one
+      and drafted(a, b, identity, tails, turns) returns other {
+    other.owners == one.owners
+      and other.pickers == one.pickers
+      and other.items.size == one.items.size
+      and (if one.items.size > opening.size { one.pickers[opening.size] != :neither })
+      and every at in 0..one.items.size {
+        if at < opening.size {
+          identical(one.items.get(at), best_left(a, opening[..at], identity))
+            and identical(other.items.get(at), best_left(b, opening[..at], identity))
+        } else {
+          identical(other.items[at], one.items[at])
+        }
+      }
+  }
+
+  if turns > 0 {
+    drafts_differ_only_in_versions(a, b, identity, opening, heads, tails, turns - 1)
+    experiment.draft_starts_with_the_opening(a, b, opening, identity, heads, turns - 1)
+    experiment.draft_starts_with_the_opening(a, b, opening, identity, tails, turns - 1)
+    if drafted(a, b, identity, heads, turns - 1) returns one
+        and drafted(a, b, identity, tails, turns - 1) returns other {
+      laws.versions_are_ignored(a, one.items, other.items, identity)
+      laws.versions_are_ignored(b, one.items, other.items, identity)
+      if one.items.size <= opening.size {
+        laws.versions_are_ignored(a, one.items, opening[..one.items.size], identity)
+        laws.versions_are_ignored(b, one.items, opening[..one.items.size], identity)
+      }
+    }
+  }
 }

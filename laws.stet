@@ -141,18 +141,20 @@ pub proof fn drafts_mirror<Item, Id: Key>(
   claim if drafted(a, b, identity, flips, turns) returns draft {
     drafted(b, a, identity, opposite, turns) returns swapped
       and identical(swapped.items, draft.items)
+      and swapped.pickers == draft.pickers.map(mirrored)
       and swapped.owners == draft.owners.map(mirrored)
   }
 
   if turns > 0 {
     drafts_mirror(a, b, identity, flips, opposite, turns - 1)
-    if drafted(a, b, identity, flips, turns - 1) returns before { counts_mirror(before.owners) }
+    if drafted(a, b, identity, flips, turns - 1) returns before { counts_mirror(before.pickers) }
   }
 }
 
 pub proof fn counts_mirror(owners: [Owner]) {
   claim owners.map(mirrored).count_of(:a) == owners.count_of(:b)
   claim owners.map(mirrored).count_of(:b) == owners.count_of(:a)
+  claim owners.map(mirrored).has(:neither) == owners.has(:neither)
 }
 
 proof fn opening_comes_first<Item, Id: Key>(
@@ -166,9 +168,9 @@ proof fn opening_comes_first<Item, Id: Key>(
   require open_alike(a, b, identity, size)
 
   claim if drafted(a, b, identity, flips, turns) returns draft {
-    draft.owners.size == draft.items.size and every at, item in draft.items {
+    draft.pickers.size == draft.items.size and every at, item in draft.items {
       if is_among(item, a[..size], identity) or has_items_left(a[..size], draft.items, identity) {
-        draft.owners[at] == :neither
+        draft.pickers[at] == :neither
       }
     }
   }
@@ -197,7 +199,7 @@ proof fn agree_in_opening<Item, Id: Key>(
   }
 }
 
-proof fn picks_come_from_their_rankings<Item, Id: Key>(
+pub proof fn picks_come_from_their_rankings<Item, Id: Key>(
   a: [Item],
   b: [Item],
   identity: fn(Item) -> Id,
@@ -205,8 +207,8 @@ proof fn picks_come_from_their_rankings<Item, Id: Key>(
   turns: Int,
 ) {
   claim if drafted(a, b, identity, flips, turns) returns draft {
-    draft.owners.size == draft.items.size
-      and every at, item in draft.items { may_own(draft.owners[at], item, a, b, identity) }
+    draft.pickers.size == draft.items.size
+      and every at, item in draft.items { may_own(draft.pickers[at], item, a, b, identity) }
   }
 
   if turns > 0 {

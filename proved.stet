@@ -68,7 +68,7 @@ pub fn blend_urls(a: [Text], b: [Text], flips: [Bool], limit: Size) -> Blend<Tex
 }
 
 // Citing a law once has it proved for all arguments of those types. Add any new generic law here.
-proof fn cite_laws<Item: Copy, Id: Key + Copy>(
+proof fn cite_laws<Item: Copy, Id: Key>(
   a: [Item],
   b: [Item],
   identity: pure fn(Item) -> Id,
