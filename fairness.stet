@@ -3,9 +3,7 @@
 
 import ./experiment { opens_with }
 import ./laws { mirrored }
-import ./teamdraft {
-  best_left, blend, drafted, fair_depth, has_items_left, is_among, without_repeats,
-}
+import ./teamdraft { best_left, blend, drafted, fair_depth, has_items_left, without_repeats }
 
 // At any limit, the opposite flips give each position that one ranking owned to the other. So with
 // fair coins, each is as likely to own it.
@@ -172,7 +170,6 @@ proof fn flips_never_shorten_the_list<Item: Copy, Id: Key>(
   if blend(a, b, identity, flips, limit) returns one
       and blend(a, b, identity, other_flips, limit) returns other
       and other.items.size < limit {
-    prove every item in one.items { is_among(item, a, identity) or is_among(item, b, identity) }
     no_more_than(one.items, other.items, identity)
   }
 }
