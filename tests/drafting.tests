@@ -171,6 +171,36 @@ test "a short list doesn't read the rest of long rankings" {
   expect blended.items == [0, 1, 2, 3]
 }
 
+type Page = Int where 0 <= it <= 7
+
+// Puts a trap, which is -1, just after the ranking's first `limit` distinct pages.
+fn with_trap(pages: [Page], limit: Size) -> List<Int> {
+  var ranking = List<Int>()
+  for page in pages {
+    if Set.of(ranking).size < limit { ranking.push(page) }
+  }
+
+  if Set.of(ranking).size == limit { ranking.push(-1) }
+  ranking
+}
+
+test "no ranking is read past as many distinct items as the limit" (
+  a: [Page],
+  b: [Page],
+  flips: [Bool; 8],
+  limit: Page,
+) {
+  blended = blend(
+    with_trap(a, limit),
+    with_trap(b, limit),
+    page => if page >= 0 { page } else { panic("read too far") },
+    flips,
+    limit,
+  )
+  expect blended
+    == blend(a.map(page => Int(page)), b.map(page => Int(page)), page => page, flips, limit)
+}
+
 test "a long run of repeats isn't read once the other ranking has set the fair depth" {
   (short, repeating) = ([7, 7, 7, 7], [1, 2] + List.filled(1000, 3) + [99])
   is_swapped = each(false, true)
