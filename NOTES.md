@@ -13,8 +13,8 @@ None.
 6. A trial goes to the ranking that owns more of the chosen items, and each trial is counted once,
    as a win, a loss or a tie. That holds when tallies are merged too. A trial with nothing chosen is
    a tie.
-7. No trial or tally, whatever it holds, stops the caller's program. One that can't be counted is
-   refused, and changes nothing.
+7. No trial, tally, study or risk, whatever it holds, stops the caller's program. One that can't be
+   used is refused, which changes nothing and adds no visitor.
 8. At any limit, inverting all the flips gives every position that one ranking owned to the other, so
    choosing by position alone favors neither.
 9. The fair depth is the smaller of the rankings' counts of distinct items. Only that many positions,
@@ -25,6 +25,19 @@ None.
 11. A shared opening, however long, has one flip of its own, which is the first. Changing only that
     flip changes whose versions of the opening are shown, and no owner, order or later item.
 12. A blend fails only when it needs a flip that it wasn't given.
+13. A study counts each visitor exactly once, however many trials they have. They're for `a` with more
+    wins than losses, for `b` with more losses than wins, silent if no trial of theirs earned any
+    credit, and otherwise undecided. Any text is a name, and names match exactly.
+14. The same trials give the same tally, counts and verdict, in any order, and however they're split
+    among studies and merged.
+15. Mirroring every trial's owners exchanges the two sides' votes and the winner, and keeps the
+    p-value.
+16. A study's wins, losses and ties never pass 2^56, and its size grows only with its visitors.
+17. A study reads back from its JSON unchanged. One that no trials could have made is refused.
+18. Only the visitors for `a` or for `b` vote. The side with more votes wins if the reported p-value is
+    at most the risk, which has to be from 0.000000001 to 0.5.
+19. The p-value is the exact two-sided sign test's, to one part in a million, though below 1e-300 it
+    may be 0. The interval is Clopper-Pearson's, with each end right to 0.000001.
 
 ## Other rules
 - An item that a ranking repeats counts at its first place. The repeat costs no turn, and doesn't end
