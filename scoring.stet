@@ -64,8 +64,11 @@ pub fn Trial.outcome(self) -> Outcome fails NoSuchPosition {
 
   claim if fails NoSuchPosition(problem) { @has_problem(problem) }
 
-  credit = @credit()
-  if credit.a > credit.b { :win } else if credit.a < credit.b { :loss } else { :tie }
+  @credit().outcome()
+}
+
+fn Credit.outcome(self) -> Outcome {
+  if @a > @b { :win } else if @a < @b { :loss } else { :tie }
 }
 
 // The outcomes of many trials, for ranking `a`.
