@@ -69,6 +69,34 @@ pub fn Study.record(edit self, visitor: Str, trial: Trial) fails NoSuchPosition 
   @histories.get_or_insert(visitor, no_trials).add(added)
 }
 
+// Adds the trials of a study from another server or another day. A visitor who's in both is one
+// visitor. A merge that's refused changes nothing.
+pub fn Study.merge(edit self, other: Study) fails TallyFull {
+  claim succeeds
+    == (old @tally).has_room_for(other.tally.wins, other.tally.losses, other.tally.ties)
+  claim if fails { identical(self, old self) }
+  claim if succeeds {
+    every name: Text {
+      @history_of(name).is_sum_of((old self).history_of(name), other.history_of(name))
+    }
+  }
+
+  @tally.merge(other.tally)
+  for name, history in other.histories {
+    invariant is_total_of(
+      @tally,
+      @histories.values() + _rest.entry_list().map(entry => entry.value),
+    )
+    invariant every visitor: Text {
+      added = if _rest.has(visitor) { no_trials } else { other.history_of(visitor) }
+      (@histories.get(visitor) else no_trials).is_sum_of((old self).history_of(visitor), added)
+    }
+
+    proof within_the_sums(@histories, name)
+    @histories.get_or_insert(name, no_trials).add(history)
+  }
+}
+
 // How many visitors there are of each kind.
 pub data VisitorCounts {
   for_a: Size,      // More of their trials were wins than losses.

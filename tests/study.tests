@@ -1,4 +1,4 @@
-import teamdraft { NoSuchPosition, Study, Tally, Trial, VisitorCounts }
+import teamdraft { NoSuchPosition, Study, Tally, TallyFull, Trial, VisitorCounts }
 import ./helpers { study_of, trial, voting }
 
 test "a visitor counts once, however many trials they have" {
@@ -37,4 +37,43 @@ test "a trial with a bad position changes nothing, and adds no visitor" {
 
   expect study == before
   expect Study.new().visitors() == VisitorCounts { for_a: 0, for_b: 0, undecided: 0, silent: 0 }
+}
+
+test "a visitor who's in both of two merged studies is judged on all their trials" {
+  studies = [
+    study_of([("ann", "W W"), ("bo", "N"), ("", "W")]),
+    study_of([("ann", "L L L"), ("bo", "D"), ("Ann", "W")]),
+  ]
+  first = each(0, 1)
+  var merged = copy studies[first]
+  merged.merge(studies[1 - first])
+  expect merged.tally == Tally { wins: 4, losses: 3, ties: 2 }
+  expect merged.visitors() == VisitorCounts { for_a: 2, for_b: 1, undecided: 1, silent: 0 }
+}
+
+// A study in which ann has had this trial 2^56 times.
+fn full_of(letter: Str) -> Study {
+  var study = study_of([("ann", letter)])
+  for _ in 0..56 { study.merge(study) }
+  study
+}
+
+test "a study that's full of wins refuses another, and still takes a loss" {
+  var study = full_of("W")
+  expect study.record("bo", trial("W")) fails TallyFull {}
+  expect study.merge(study_of([("al", "L"), ("bo", "W")])) fails TallyFull {}
+  expect study.tally == Tally { wins: 1 << 56, losses: 0, ties: 0 }
+  expect study.visitors() == VisitorCounts { for_a: 1, for_b: 0, undecided: 0, silent: 0 }
+
+  study.record("bo", trial("L"))
+  expect study.visitors() == VisitorCounts { for_a: 1, for_b: 1, undecided: 0, silent: 0 }
+}
+
+test "no count passes the limit, which both kinds of tie share" {
+  (full, next) = each(("W", "W"), ("L", "L"), ("D", "D"), ("D", "N"), ("N", "D"), ("N", "O"))
+  name = each("ann", "bo")
+  var study = full_of(full)
+  expect study.record(name, trial(next)) fails TallyFull {}
+  expect study.merge(study_of([(name, next)])) fails TallyFull {}
+  expect study == full_of(full)
 }
