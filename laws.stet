@@ -3,7 +3,8 @@
 
 import json
 import ./teamdraft {
-  Owner, Tally, Trial, best_left, blend, drafted, fair_depth, has_items_left, is_among, tally,
+  Owner, Study, Tally, Trial, best_left, blend, drafted, fair_depth, has_items_left, is_among,
+  tally,
 }
 
 pub spec fn mirrored(owner: Owner) -> Owner {
@@ -124,6 +125,12 @@ pub proof fn logs_read_back(owners: List<Owner>, trial: Trial, total: Tally) {
   claim json.try_decode<List<Owner>>(json.encode(owners)) == owners
   claim json.try_decode<Trial>(json.encode(trial)) == trial
   claim json.try_decode<Tally>(json.encode(total)) == total
+}
+
+pub proof fn studies_read_back(study: Study) {
+  claim json.try_decode<Study>(json.encode(study)) == study
+
+  maps_go_by_entries()
 }
 
 // The rest are steps toward those laws.

@@ -8,4 +8,4 @@ must not panic
 
 import json { Json }
 
-part drafting, draft_rules, scoring, study, proofs/drafting, proofs/study
+part drafting, draft_rules, scoring, study, study_json, proofs/drafting, proofs/study

@@ -1,3 +1,4 @@
+import json
 import teamdraft { NoSuchPosition, Study, Tally, TallyFull, Trial, VisitorCounts }
 import ./helpers { study_of, trial, voting }
 
@@ -40,10 +41,15 @@ test "a trial with a bad position changes nothing, and adds no visitor" {
 }
 
 test "a visitor who's in both of two merged studies is judged on all their trials" {
-  studies = [
+  var studies: List<Study> = [
     study_of([("ann", "W W"), ("bo", "N"), ("", "W")]),
     study_of([("ann", "L L L"), ("bo", "D"), ("Ann", "W")]),
   ]
+  is_logged_first = each(false, true)
+  if is_logged_first {
+    studies = studies.map(study => json.decode<Study>(json.encode(study)))
+  }
+
   first = each(0, 1)
   var merged = copy studies[first]
   merged.merge(studies[1 - first])

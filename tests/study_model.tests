@@ -1,5 +1,6 @@
 // Compares a study with a plain list of every trial, which is searched again for each visitor.
 
+import json
 import teamdraft { Owner, Study, Trial, VisitorCounts, tally }
 
 // With few names and servers, a visitor often has several trials, in several studies.
@@ -50,6 +51,7 @@ test "a study agrees with a list of its trials" (searches: [Search]) {
   study = recorded(searches)
   expect study.tally == tally(searches.map(search => search.trial()))
   expect study.visitors() == count_slowly(searches)
+  expect json.decode<Study>(json.encode(study)) == study
 }
 
 test "reordering the trials and splitting them among servers gives an equal study" (
