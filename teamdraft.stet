@@ -7,5 +7,6 @@ pub module
 must not panic
 
 import json { Json }
+import ./binomial
 
-part drafting, draft_rules, scoring, study, study_json, proofs/drafting, proofs/study
+part drafting, draft_rules, scoring, study, study_json, verdict, proofs/drafting, proofs/study

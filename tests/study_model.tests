@@ -64,4 +64,25 @@ test "reordering the trials and splitting them among servers gives an equal stud
 
   expect merged == recorded(searches)
   expect merged.visitors() == count_slowly(searches)
+  expect merged.verdict(0.5) == recorded(searches).verdict(0.5)
+}
+
+test "mirroring the owners exchanges the votes and the winner" (searches: [Search]) {
+  mirrored = searches.map(search => Search {
+    ..search,
+    page: search.page.map(((owner, is_chosen)) => (opposite(owner), is_chosen)),
+  })
+
+  // So few visitors can only give a winner at a high risk.
+  one = recorded(searches).verdict(0.5)
+  other = recorded(mirrored).verdict(0.5)
+  expect (other.votes_for_a, other.votes_for_b) == (one.votes_for_b, one.votes_for_a)
+  expect (other.winner == :a, other.winner == :b) == (one.winner == :b, one.winner == :a)
+  expect other.p_value == one.p_value
+}
+
+table opposite(owner: Owner) -> Owner {
+  :a       => :b
+  :b       => :a
+  :neither => :neither
 }

@@ -1,0 +1,91 @@
+import teamdraft { BadRisk, Side, Study }
+import ./helpers { study_of, trial, voting }
+
+fn is_within_a_millionth(found: F64, expected: F64) -> Bool {
+  (found / expected - 1.0).abs() <= 1e-6
+}
+
+test "a heavy user is outvoted" {
+  var study = voting(0, 9)
+  for _ in 0..100 { study.record("ann", trial("W")) }
+  verdict = study.verdict(0.05)
+  expect verdict.winner == :b
+  expect (verdict.votes_for_a, verdict.votes_for_b) == (1, 9)
+  expect verdict.p_value == 0.021484375 and verdict.share == 0.1
+  expect study.verdict(0.01).winner is none
+}
+
+test "equal votes give no winner, at any risk" {
+  study = study_of([("ann", "W W L"), ("bo", "W L"), ("cy", "D"), ("di", "N O"), ("ed", "L L W")])
+  verdict = study.verdict(each(0.05, 0.5))
+  expect verdict.winner is none and verdict.p_value == 1.0 and verdict.share == 0.5
+}
+
+// The votes for each side, the winner and the p-value.
+const known_verdicts: List<(Int, Int, Side?, F64)> = [
+  (5, 0, none, 0.0625),
+  (6, 0, :a, 0.03125),
+  (60, 40, none, 0.05688793),
+  (61, 39, :a, 0.03520020),
+  (440, 130, :a, 2.407542e-40),
+  (9860, 10_140, :b, 0.04851246),
+  (9861, 10_139, none, 0.05014688),
+]
+
+test "verdicts on both sides of a risk of 0.05 have the known figures" {
+  (for_a, for_b, winner, p_value) = each(known_verdicts)
+  verdict = voting(for_a, for_b).verdict(0.05)
+  expect verdict.winner == winner
+  expect verdict.share == F64(for_a) / F64(for_a + for_b)
+  expect is_within_a_millionth(verdict.p_value, p_value)
+}
+
+test "a p-value that equals the risk gives a winner" {
+  (votes, risk) = each((2, 0.5), (5, 0.0625))
+  expect voting(votes, 0).verdict(risk).winner == :a
+  expect voting(votes, 0).verdict(risk.nextafter(0.0)).winner is none
+}
+
+test "silent and undecided visitors don't vote" {
+  var study = voting(6, 0)
+  for number in 0..50 {
+    study.record("silent {number}", trial("N"))
+    study.record("undecided {number}", trial("D"))
+  }
+
+  expect study.verdict(0.05) == voting(6, 0).verdict(0.05)
+}
+
+test "with no voters there's no winner and no share" {
+  verdict = each(Study.new(), study_of([("ann", "N")])).verdict(0.05)
+  expect verdict.winner is none and verdict.share is none and verdict.p_value == 1.0
+}
+
+test "the risk has to be from 0.000000001 to 0.5, even with no voters" {
+  study = each(Study.new(), voting(6, 0))
+  for risk in [0.000000001, 0.5] { expect study.verdict(risk).risk == risk }
+
+  just_outside = [0.000000001.nextafter(0.0), 0.5.nextafter(1.0)]
+  for risk in just_outside[..] + [0.0, -0.05, 0.95, F64.nan(), F64.infinity()] {
+    expect study.verdict(risk) fails BadRisk { .. }
+  }
+
+  expect "{BadRisk { risk: 0.95 }}" == "the risk must be from 0.000000001 to 0.5, not 0.95"
+}
+
+test "over every way that 10 indifferent visitors can vote, false winners stay within the risk" {
+  risk = each(0.5, 0.05, 0.01)
+  var false_winners = 0
+  for preferences in 0..1024 {
+    var study = Study.new()
+    for visitor in 0..10 {
+      preferred = trial(if ((preferences >> visitor) & 1) == 1 { "W" } else { "L" })
+      searches = if visitor == 0 { 50 } else { 1 }
+      for _ in 0..searches { study.record("{visitor}", preferred) }
+    }
+
+    if study.verdict(risk).winner is not none { false_winners += 1 }
+  }
+
+  expect 0.0 < F64(false_winners) / 1024.0 <= risk
+}

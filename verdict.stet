@@ -1,0 +1,59 @@
+// Says which ranking a study's visitors prefer, with one vote for each visitor.
+
+part of teamdraft
+
+pub type Side = a | b
+
+// The voters are the visitors who are for `a` or for `b`.
+pub data Verdict {
+  winner: Side?,  // None doesn't mean that the rankings are equal.
+  votes_for_a: Size,
+  votes_for_b: Size,
+  share: F64?,   // `a`'s share of the voters, or none if there aren't any.
+  p_value: F64,  // From the exact two-sided sign test. Below 1e-300, it may be 0.
+  risk: F64,
+}
+
+// The risk isn't from 0.000000001 to 0.5. It may be a confidence, such as 0.95, or a percentage.
+pub data BadRisk { risk: F64 }
+
+BadRisk is Shown {
+  fn text(self) -> Text { "the risk must be from 0.000000001 to 0.5, not {@risk}" }
+}
+
+// `risk` is the chance of a false winner that you accept, such as 0.05. It holds for one look at a
+// time chosen beforehand, and not for looking again until there's a winner.
+pub fn Study.verdict(self, risk: F64) -> Verdict fails BadRisk {
+  claim succeeds == (0.000000001 <= risk <= 0.5)
+  claim if succeeds {
+    result.votes_for_a == @visitors().for_a and result.votes_for_b == @visitors().for_b
+  }
+
+  claim if succeeds { (result.winner is not none) == (result.p_value <= risk) }
+  claim if succeeds {
+    (result.share is none) == (result.votes_for_a + result.votes_for_b == 0)
+  }
+
+  // Whatever the p-value, no side wins without more votes than the other.
+  claim if succeeds and result.winner == :a { result.votes_for_a > result.votes_for_b }
+  claim if succeeds and result.winner == :b { result.votes_for_b > result.votes_for_a }
+
+  if not 1e-9 <= risk <= 0.5 { fail BadRisk { risk } }
+
+  visitors = @visitors()
+  Verdict.of(visitors.for_a, visitors.for_b, risk)
+}
+
+fn Verdict.of(votes_for_a: Size, votes_for_b: Size, risk: F64) -> Verdict {
+  voters = votes_for_a + votes_for_b
+  leader: Side = if votes_for_a > votes_for_b { :a } else { :b }
+  p_value = binomial.p_value(min(votes_for_a, votes_for_b), max(votes_for_a, votes_for_b))
+  Verdict {
+    winner: if p_value <= risk { leader } else { none },
+    votes_for_a,
+    votes_for_b,
+    share: if voters > 0 { F64(votes_for_a) / F64(voters) } else { none },
+    p_value,
+    risk,
+  }
+}
