@@ -47,3 +47,29 @@ test "p-values are right for huge studies, and just above 1e-300" {
 test "a p-value that's too small for a float is 0" {
   expect p_value(each(0, 1, 300_000), each(700_000, 1 << 32)) == 0.0
 }
+
+test "at the lowest share, that many votes or more have just the tail's chance" {
+  tail = each(5e-10, 0.025, 0.25)
+  for voters in 1..=40 {
+    for votes in 1..=voters {
+      share = lowest_share(votes, voters - votes, tail)
+      var chances: List<F64> = [1.0]
+      for _ in 0..voters { chances = with_one_more_coin(chances, share) }
+      expect (chances[votes..].sum() / tail - 1.0).abs() < 1e-9
+    }
+  }
+}
+
+// These were worked out in 50-digit decimals too.
+test "lowest shares are right for huge studies, at the smallest and the largest risk" {
+  (votes, against, tail, expected) = each(
+    (1, 999_999, 5e-10, 0.0),
+    (30, 999_970, 0.25, 0.000026147),
+    (100_000, 900_000, 0.025, 0.099412670),
+    (500_000, 500_000, 0.25, 0.499662255),
+    (500_000, 500_000, 5e-10, 0.496944824),
+    (999_997, 3, 5e-10, 0.999970078),
+    (1_000_000, 0, 5e-10, 0.999978584),
+  )
+  expect (lowest_share(votes, against, tail) - expected).abs() < 1e-9
+}

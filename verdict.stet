@@ -9,10 +9,14 @@ pub data Verdict {
   winner: Side?,  // None doesn't mean that the rankings are equal.
   votes_for_a: Size,
   votes_for_b: Size,
-  share: F64?,   // `a`'s share of the voters, or none if there aren't any.
+  share: F64?,  // `a`'s share of the voters, or none if there aren't any.
+  interval: Interval,
   p_value: F64,  // From the exact two-sided sign test. Below 1e-300, it may be 0.
   risk: F64,
 }
+
+// The exact (Clopper-Pearson) interval for `a`'s share, with half the risk in each tail.
+pub data Interval { low: F64, high: F64 }
 
 // The risk isn't from 0.000000001 to 0.5. It may be a confidence, such as 0.95, or a percentage.
 pub data BadRisk { risk: F64 }
@@ -34,6 +38,10 @@ pub fn Study.verdict(self, risk: F64) -> Verdict fails BadRisk {
     (result.share is none) == (result.votes_for_a + result.votes_for_b == 0)
   }
 
+  claim if succeeds and result.votes_for_a == 0 { result.interval.low == 0.0 }
+  claim if succeeds and result.votes_for_b == 0 { result.interval.high == 1.0 }
+  claim if succeeds and result.votes_for_a == result.votes_for_b { result.p_value == 1.0 }
+
   // Whatever the p-value, no side wins without more votes than the other.
   claim if succeeds and result.winner == :a { result.votes_for_a > result.votes_for_b }
   claim if succeeds and result.winner == :b { result.votes_for_b > result.votes_for_a }
@@ -53,6 +61,10 @@ fn Verdict.of(votes_for_a: Size, votes_for_b: Size, risk: F64) -> Verdict {
     votes_for_a,
     votes_for_b,
     share: if voters > 0 { F64(votes_for_a) / F64(voters) } else { none },
+    interval: Interval {
+      low: binomial.lowest_share(votes_for_a, votes_for_b, risk / 2.0),
+      high: 1.0 - binomial.lowest_share(votes_for_b, votes_for_a, risk / 2.0),
+    },
     p_value,
     risk,
   }

@@ -1,8 +1,13 @@
-import teamdraft { BadRisk, Side, Study }
+import teamdraft { BadRisk, Interval, Side, Study }
 import ./helpers { study_of, trial, voting }
 
 fn is_within_a_millionth(found: F64, expected: F64) -> Bool {
   (found / expected - 1.0).abs() <= 1e-6
+}
+
+// The known ends are rounded to seven places.
+fn rounds_to(interval: Interval, low: F64, high: F64) -> Bool {
+  interval.low.round_to(7) == low and interval.high.round_to(7) == high
 }
 
 test "a heavy user is outvoted" {
@@ -12,32 +17,47 @@ test "a heavy user is outvoted" {
   expect verdict.winner == :b
   expect (verdict.votes_for_a, verdict.votes_for_b) == (1, 9)
   expect verdict.p_value == 0.021484375 and verdict.share == 0.1
-  expect study.verdict(0.01).winner is none
+  expect rounds_to(verdict.interval, 0.0025286, 0.4450161)
+
+  stricter = study.verdict(0.01)
+  expect stricter.winner is none
+  expect rounds_to(stricter.interval, 0.0005011, 0.5442871)
 }
 
 test "equal votes give no winner, at any risk" {
   study = study_of([("ann", "W W L"), ("bo", "W L"), ("cy", "D"), ("di", "N O"), ("ed", "L L W")])
   verdict = study.verdict(each(0.05, 0.5))
   expect verdict.winner is none and verdict.p_value == 1.0 and verdict.share == 0.5
+  expect rounds_to(study.verdict(0.05).interval, 0.0125791, 0.9874209)
 }
 
-// The votes for each side, the winner and the p-value.
-const known_verdicts: List<(Int, Int, Side?, F64)> = [
-  (5, 0, none, 0.0625),
-  (6, 0, :a, 0.03125),
-  (60, 40, none, 0.05688793),
-  (61, 39, :a, 0.03520020),
-  (440, 130, :a, 2.407542e-40),
-  (9860, 10_140, :b, 0.04851246),
-  (9861, 10_139, none, 0.05014688),
+// The votes for each side, the winner, the p-value and the interval's ends.
+const known_verdicts: List<(Int, Int, Side?, F64, F64, F64)> = [
+  (5, 0, none, 0.0625, 0.4781762, 1.0),
+  (6, 0, :a, 0.03125, 0.5407419, 1.0),
+  (60, 40, none, 0.05688793, 0.4972092, 0.6967052),
+  (61, 39, :a, 0.03520020, 0.5073145, 0.7059896),
+  (440, 130, :a, 2.407542e-40, 0.7352450, 0.8057684),
+  (9860, 10_140, :b, 0.04851246, 0.4860476, 0.4999544),
+  (9861, 10_139, none, 0.05014688, 0.4860976, 0.5000044),
 ]
 
 test "verdicts on both sides of a risk of 0.05 have the known figures" {
-  (for_a, for_b, winner, p_value) = each(known_verdicts)
+  (for_a, for_b, winner, p_value, low, high) = each(known_verdicts)
   verdict = voting(for_a, for_b).verdict(0.05)
   expect verdict.winner == winner
   expect verdict.share == F64(for_a) / F64(for_a + for_b)
   expect is_within_a_millionth(verdict.p_value, p_value)
+  expect rounds_to(verdict.interval, low, high)
+}
+
+test "a side wins just when the interval lies on its side of a half" (for_a: u8, for_b: u8) {
+  study = voting(for_a, for_b)
+  for risk in [0.000000001, 0.05, 0.49] {
+    verdict = study.verdict(risk)
+    expect (verdict.winner == :a) == (verdict.interval.low > 0.5)
+    expect (verdict.winner == :b) == (verdict.interval.high < 0.5)
+  }
 }
 
 test "a p-value that equals the risk gives a winner" {
@@ -59,6 +79,7 @@ test "silent and undecided visitors don't vote" {
 test "with no voters there's no winner and no share" {
   verdict = each(Study.new(), study_of([("ann", "N")])).verdict(0.05)
   expect verdict.winner is none and verdict.share is none and verdict.p_value == 1.0
+  expect verdict.interval == Interval { low: 0.0, high: 1.0 }
 }
 
 test "the risk has to be from 0.000000001 to 0.5, even with no voters" {
