@@ -18,6 +18,28 @@ pub data Verdict {
 // The exact (Clopper-Pearson) interval for `a`'s share, with half the risk in each tail.
 pub data Interval { low: F64, high: F64 }
 
+pub Verdict is Shown {
+  fn text(self) -> Text {
+    headline = if @winner is some(side) { "Ranking {side.name} wins" } else { "No winner" }
+    share = if @share is some(known) { to_six_places(known) } else { "unknown" }
+    interval = "{to_six_places(@interval.low)} to {to_six_places(@interval.high)}"
+    p_value = if @p_value < 1e-300 { "p < 1e-300" } else { "p = {to_six_digits(@p_value)}" }
+    "{headline} at risk {@risk.without_exponent()}: "
+      + "{@votes_for_a.with_noun("vote", "votes")} for a and {@votes_for_b.with_commas()} for b, "
+      + "a's share {share} (interval {interval}), {p_value}"
+  }
+}
+
+// With fewer places, a large study's interval would seem to reach a half when it doesn't.
+fn to_six_places(number: F64) -> Text { number.round_to(6).without_exponent() }
+
+// Rounds to significant digits, so that a tiny p-value doesn't print as 0.
+fn to_six_digits(number: F64) -> F64 {
+  exponent = (number.log10().floor() - 5.0).to_int() else return number
+  digits = (number / F64.from_decimal(1, exponent)).round().to_int() else return number
+  F64.from_decimal(digits, exponent)
+}
+
 // The risk isn't from 0.000000001 to 0.5. It may be a confidence, such as 0.95, or a percentage.
 pub data BadRisk { risk: F64 }
 

@@ -110,3 +110,26 @@ test "over every way that 10 indifferent visitors can vote, false winners stay w
 
   expect 0.0 < F64(false_winners) / 1024.0 <= risk
 }
+
+test "a verdict prints as one line" {
+  expect "{voting(1, 9).verdict(0.05)}"
+    == "Ranking b wins at risk 0.05: 1 vote for a and 9 for b, "
+      + "a's share 0.1 (interval 0.002529 to 0.445016), p = 0.0214844"
+  expect "{voting(9861, 10_139).verdict(0.05)}"
+    == "No winner at risk 0.05: 9,861 votes for a and 10,139 for b, "
+      + "a's share 0.49305 (interval 0.486098 to 0.500004), p = 0.0501469"
+  expect "{Study.new().verdict(0.000000001)}"
+    == "No winner at risk 0.000000001: 0 votes for a and 0 for b, "
+      + "a's share unknown (interval 0 to 1), p = 1"
+}
+
+test "a tiny p-value never prints as 0" {
+  (for_a, for_b, ending) = each(
+    (440, 130, "p = 2.40754e-40"),
+    (997, 0, "p = 1.49322e-300"),
+    (998, 0, "p < 1e-300"),
+    (2000, 0, "p < 1e-300"),
+  )
+  line = "{voting(for_a, for_b).verdict(0.05)}"
+  expect line.starts_with("Ranking a wins") and line.ends_with(ending)
+}
