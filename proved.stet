@@ -5,6 +5,7 @@
 import ./experiment
 import ./fairness
 import ./laws
+import ./study_laws
 import ./teamdraft { Blend, blend, drafted }
 
 // Two items can have the same identity and still differ.
