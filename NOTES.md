@@ -44,3 +44,7 @@ None.
   the shared opening.
 - If the rankings hold different versions of one item, the picker's is shown.
 - An opening takes its flip even if the two versions are equal, so identical rankings need one.
+- A study's JSON lists its visitors in the order that it first met them. That order doesn't affect
+  whether two studies are equal.
+- A verdict's line also gives the risk. It rounds the share and the interval to six places, and the
+  p-value to six significant digits, or `p < 1e-300`. With no voters, the share is "unknown".

@@ -2,12 +2,13 @@
 
 A Stet package that compares two rankings by team-draft interleaving. It blends them into one list
 by letting them pick in turn, and credits the items that people choose to the ranking that picked
-them. You supply the coin flips, so any list can be made again, and the package needs no grants.
+them. It then gives a verdict, with one vote for each visitor. You supply the coin flips, so any list
+can be made again, and the package needs no grants.
 
 Add it to your project with `stet add PATH/TO/THIS/FOLDER search/teamdraft`, and then:
 
 ```stet
-import search/teamdraft { Blend, Tally, Trial }
+import search/teamdraft { Blend, Study, Trial }
 
 data Hit { url: Text }
 
@@ -21,19 +22,33 @@ fn page_for(candidate: [Hit], current: [Hit]) -> Blend<Hit> {
 fn main() {
   candidate = [Hit { url: "/tea" }, Hit { url: "/green" }, Hit { url: "/pots" }]
   current = [Hit { url: "/tea" }, Hit { url: "/towels" }, Hit { url: "/green" }]
-  shown = page_for(candidate, current)
 
-  // Show shown.items, and keep shown.owners. Say that the person chooses /green.
-  position = shown.items.find(Hit { url: "/green" }) else panic("the candidate picks it")
+  var study = Study.new()
+  for visitor in ["ann", "bo", "ann", "cy", "di", "ed", "ann", "flo"] {
+    shown = page_for(candidate, current)
 
-  var tally = Tally.new()
-  tally.add(Trial { owners: shown.owners, chosen: [position] })
-  Console.print("{tally.wins} won, {tally.losses} lost, {tally.ties} tied")  // 1 won, 0 lost, 0 tied
+    // Show shown.items, and keep shown.owners. Say that the visitor chooses /green.
+    position = shown.items.find(Hit { url: "/green" }) else panic("the candidate picks it")
+    study.record(visitor, Trial { owners: shown.owners, chosen: [position] })
+  }
+
+  tally = study.tally
+  Console.print("{tally.wins} won, {tally.losses} lost, {tally.ties} tied")
+
+  // Ask once, at a time that you chose before the study began.
+  Console.print("{study.verdict(risk: 0.05)}")
 }
 ```
 
-[demo/main.stet](demo/main.stet) runs a thousand trials with simulated visitors. Build it with
-`stet build demo/main.stet -o tmp/demo`, and run `tmp/demo`.
+It prints:
+
+```text
+8 won, 0 lost, 0 tied
+Ranking a wins at risk 0.05: 6 votes for a and 0 for b, a's share 1 (interval 0.540742 to 1), p = 0.03125
+```
+
+[demo/main.stet](demo/main.stet) takes a thousand trials from simulated visitors to a verdict. Build it
+with `stet build demo/main.stet -o tmp/demo`, and run `tmp/demo`.
 
 ## The calls
 The rankings are called `a` and `b`. **Wins and losses are `a`'s.**
@@ -48,9 +63,57 @@ The rankings are called `a` and `b`. **Wins and losses are `a`'s.**
 | `tally(trials)` | Returns a `Tally` of `wins`, `losses` and `ties`. Fails with `BadTrial`, which says which trial had a bad position. |
 | `Tally.new()`, `add(trial)` | Count trials as they come. `add` fails with `NoSuchPosition`, or with `TallyFull` as `merge` does. |
 | `merge(other)` | Adds another tally's counts. Fails with `TallyFull`, and changes nothing, if a count would pass 2^56. |
+| `Study.new()`, `study.record(visitor, trial)` | Count trials by visitor. Any text is a name, even the empty one, and names match exactly. `record` fails as `add` does, and then changes nothing and adds no visitor. |
+| `study.merge(other)` | Adds a study from another server or day. A visitor who's in both is one visitor. Fails with `TallyFull`, and changes nothing, as a tally's `merge` does. |
+| `study.tally` | The `Tally` of all the study's trials. |
+| `study.visitors()` | Counts the visitors who are `for_a`, `for_b`, `undecided` and `silent`. |
+| `study.verdict(risk)` | Returns a `Verdict`, which prints as one line. Fails with `BadRisk` unless `risk` is from 0.000000001 to 0.5. |
 
 `Owner`, `Trial` and `Tally` can be written and read as JSON, so trials can be logged now and scored
 later. A trial looks like `{"owners":["neither","b","a"],"chosen":[2]}`.
+
+## The verdict
+Don't test a tally's wins against its losses, since a few heavy users can make either ranking look
+better. A study puts each visitor in one of four kinds, and only the first two vote:
+- **For `a`:** more of their trials were wins than losses, whatever the margins.
+- **For `b`:** more were losses than wins.
+- **Silent:** none of their trials earned either ranking any credit.
+- **Undecided:** all the others.
+
+`risk` is the chance of a false winner that you accept.
+
+| Field | What it holds |
+|-|-|
+| `winner` | The side with more votes, `:a` or `:b`, if `p_value` is at most the risk. Otherwise none. |
+| `votes_for_a`, `votes_for_b` | The number of visitors for each. |
+| `p_value` | That of the exact two-sided sign test, to one part in a million. Below 1e-300 it may be 0. With no voters it's 1. |
+| `share` | `a`'s share of the voters, or none if there aren't any. |
+| `interval` | The share's exact (Clopper-Pearson) interval, with half the risk in each tail. Its `low` and `high` are right to 0.000001. With no voters it's 0 to 1. |
+| `risk` | The risk that you gave. |
+
+**No winner doesn't mean that the rankings are equal.** There may just be too few voters to tell. The
+interval shows how large a difference could still be there.
+
+**The risk holds for one look, at a time chosen beforehand.** It doesn't hold if you look daily until
+there's a winner. Each look is another chance of a false one, so even equal rankings get one in the end.
+
+## A study's JSON
+Write a study with `json.encode(study)`, and read it with `json.decode<Study>(text)`:
+
+```json
+{"visitors":[
+  {"name":"ann","trials":{"wins":2,"losses":1,"credited_ties":0,"uncredited_ties":0}},
+  {"name":"bo","trials":{"wins":0,"losses":0,"credited_ties":1,"uncredited_ties":2}}
+]}
+```
+
+In a credited tie, both rankings earned the same credit, and in an uncredited one, neither earned any.
+The tally is added up again on reading. Reading refuses a study that no trials could have made: one
+with a negative count, totals past 2^56, a visitor with no trials or a visitor who's listed twice.
+
+Those four counts are all that's kept of a visitor's trials, so a study grows only with its visitors.
+Recording ten million trials from a million visitors takes about 1.5 s, and their verdict about 10 ms
+([bench/main.stet](bench/main.stet)).
 
 ## The draft
 1. The list opens with the items that both rankings start with, in the same order. Their owner is
@@ -119,6 +182,22 @@ Of any number of trials, from the rankings and the chosen positions through to t
 - Choosing more or fewer items of a shared opening never changes the tally. If people choose nothing
   else, every trial is a tie.
 
+Of studies, however they're built by recording and merging ([study.stet](study.stet),
+[study_json.stet](study_json.stet), [verdict.stet](verdict.stet), [study_laws.stet](study_laws.stet),
+[laws.stet](laws.stet)):
+- The tally counts each trial once. Each visitor is counted exactly once, as the kind that their trials
+  make them.
+- The same trials give the same tally, counts and verdict, in any order, and however they're split
+  among studies and merged.
+- Mirroring every trial's owners exchanges the two sides' votes and the winner, and keeps the p-value.
+- `record` and `merge` fail exactly when a trial has a position outside its list or a count of the
+  tally would pass 2^56, and then they change nothing.
+- A study that's written as JSON reads back unchanged. Reading refuses a visitor with no trials, one
+  who's listed twice, and totals past 2^56.
+- A verdict is refused exactly when the risk is out of range. Its votes are the visitors for each side.
+  There's a winner exactly when the reported p-value is at most the risk, and it has more votes than
+  the other side. **That the p-value, the share and the interval are the right numbers is only tested.**
+
 The package's own code never panics, though it can run out of memory.
 
 ### Where the proofs stop
@@ -126,12 +205,18 @@ The package's own code never panics, though it can run out of memory.
 [proved.stet](proved.stet): plain Ints, plain Texts, and one record whose identity is an Int, a Text,
 a borrowed Str or a pair of its fields.
 Nothing checks that your flips are fair, or that you log each list's owners with the right choices.
+Nor does anything check that each name is one person, or that you look at the verdict only once.
 
 These are only tested:
 - Other items and identities, such as a part of a URL. The tests compare them with a plain model of
   the draft, and do the same for whole experiments that match by URL.
-- How the JSON is spelled, and that a tally with an impossible count is refused.
-- The failures' messages.
+- The verdict's figures. P-values are compared with Pascal's triangle for every split of up to 1,200
+  votes, and the interval's ends for up to 40. Both are compared with 50-digit arithmetic for some
+  splits of a million votes.
+- How the JSON is spelled, and that a tally with an impossible count, or a study with a negative one,
+  is refused.
+- The failures' messages, and the verdict's line.
+- That a study of ten million trials is quick.
 - That a short list reads little of long rankings, and that `flips_needed` asks for no more than
   some rankings of those sizes use.
 - That wins and losses come out level over every way that the flips can fall, when people choose by

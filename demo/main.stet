@@ -1,12 +1,13 @@
 // Tries a new ranking (`a`) against the current one (`b`), with simulated visitors.
 
 import random
-import teamdraft { Blend, Tally, Trial }
+import teamdraft { Blend, Study, Trial }
 
 // `appeal` is the chance that a visitor chooses the page, which a real team wouldn't know.
 data Page { url: Text, appeal: F64 }
 
 const page_size = 5
+const visitor_count = 200
 
 const shop = Page { url: "/tea", appeal: 0.6 }
 const green = Page { url: "/tea/green", appeal: 0.4 }
@@ -42,13 +43,22 @@ fn main() {
     Console.print("  {position}  {page.url.pad_end(16)} {sample.owners[position].name}")
   }
 
-  var tally = Tally.new()
-  for _ in 0..1000 {
+  var study = Study.new()
+  for number in 0..1000 {
     shown = search(edit rng)
-    tally.add(Trial { owners: shown.owners, chosen: visit(shown.items, edit rng) })
+    trial = Trial { owners: shown.owners, chosen: visit(shown.items, edit rng) }
+    study.record("visitor {number % visitor_count}", trial)
   }
 
+  tally = study.tally
   Console.print(
     "The new ranking won {tally.wins} trials, lost {tally.losses} and tied {tally.ties}."
   )
+
+  visitors = study.visitors()
+  Console.print(
+    "Of the visitors, {visitors.for_a} were for it, {visitors.for_b} against, "
+      + "{visitors.undecided} undecided and {visitors.silent} silent."
+  )
+  Console.print("{study.verdict(risk: 0.05)}")
 }

@@ -14,11 +14,19 @@ case $report in
   *"unproved guard"*) echo "$report"; exit 1 ;;
 esac
 
-awk '/^```stet$/ { inside = 1; next } /^```$/ && inside { exit } inside' "$package/README.md" > src/main.stet
+# Prints README.md's first block in this language.
+readme_block() {
+  awk -v language="$1" '$0 == "```" language { inside = 1; next } /^```$/ && inside { exit } inside' "$package/README.md"
+}
+
+readme_block stet > src/main.stet
+readme_block json > src/study.json
 printed=$(stet run src/main.stet)
-[ "$printed" = "1 won, 0 lost, 0 tied" ] || { echo "The example printed: $printed"; exit 1; }
+[ "$printed" = "$(readme_block text)" ] || { echo "The example printed: $printed"; exit 1; }
 
 cat > src/main.tests <<'END'
+import json
+
 type Page = Int where 0 <= it <= 15
 
 type StuckCoin { side: Int }
@@ -37,10 +45,18 @@ test "a page is full, and opposite flips exchange its owners" (pages_a: [Page], 
   expect heads.map(owner => owner == :b) == tails.map(owner => owner == :a)
   expect heads.size == min(10, Set.of(pages_a + pages_b).size)
 }
+
+const logged: [u8] = embed "study.json"
+
+test "the study that's shown as JSON can be read" {
+  expect json.decode<Study>(logged).tally == teamdraft.Tally { wins: 2, losses: 1, ties: 3 }
+}
 END
 stet test
 
 # Someone who chooses everything has preferred neither ranking.
 sed 's/chosen: \[position\]/& + List.filled_by(shown.items.size, at => at)/' src/main.stet > src/choose_all.stet
 printed=$(stet run src/choose_all.stet)
-[ "$printed" = "0 won, 0 lost, 1 tied" ] || { echo "Choosing everything gave: $printed"; exit 1; }
+expected="0 won, 0 lost, 8 tied
+No winner at risk 0.05: 0 votes for a and 0 for b, a's share unknown (interval 0 to 1), p = 1"
+[ "$printed" = "$expected" ] || { echo "Choosing everything gave: $printed"; exit 1; }
