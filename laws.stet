@@ -129,8 +129,6 @@ pub proof fn logs_read_back(owners: List<Owner>, trial: Trial, total: Tally) {
 
 pub proof fn studies_read_back(study: Study) {
   claim json.try_decode<Study>(json.encode(study)) == study
-
-  maps_go_by_entries()
 }
 
 // The rest are steps toward those laws.

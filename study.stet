@@ -81,6 +81,7 @@ pub fn Study.merge(edit self, other: Study) fails TallyFull {
     }
   }
 
+  // Only the tally can refuse, so it goes first.
   @tally.merge(other.tally)
   for name, history in other.histories {
     invariant is_total_of(

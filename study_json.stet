@@ -26,7 +26,6 @@ pub Study is StandIn {
     var total = Tally.new(), histories = Map<Text, History>()
     for at, visitor in logged.visitors {
       invariant lists(logged.visitors[..at], histories)
-      invariant is_total_of(total, histories.values())
 
       if visitor.trials == no_trials or histories.has(visitor.name) { return none }
 

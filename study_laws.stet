@@ -5,8 +5,8 @@ import ./teamdraft { History, Study, Trial }
 
 pub data Visit { name: Text, trial: Trial }
 
-// The study holds just these trials. The three functions below show that this is true however it's
-// built, so the laws after them cover any mix of recording and merging.
+// The study holds just these trials. The first three laws show that this is true however it's
+// built, so the others cover any mix of recording and merging.
 pub spec fn is_study_of(study: Study, visits: [Visit]) -> Bool {
   study.tally.wins == visits.count(visit => visit.trial.lead() > 0)
     and study.tally.losses == visits.count(visit => visit.trial.lead() < 0)
@@ -57,11 +57,6 @@ pub proof fn each_visitor_is_named_once(study: Study, visits: [Visit], name: Tex
   claim study.names().count_of(name) == Int(visits.any(visit => visit.name == name))
 
   named_once(study, name)
-  prove visits.count(visit => visit.name == name)
-    == trials_of(name, :win, visits)
-      + trials_of(name, :loss, visits)
-      + trials_of(name, :credited_tie, visits)
-      + trials_of(name, :uncredited_tie, visits)
 }
 
 // The same trials, in any order, give the same tally, counts and verdict.
@@ -82,6 +77,8 @@ pub proof fn order_is_ignored(
   prove every name: Text { other.history_of(name) == study.history_of(name) }
 
   same_visitors(study, other)
+
+  // The studies may have met their visitors in different orders, which changes no kind's count.
   permutation_filter(study.names(), other.names(), name => study.history_of(name).lead() > 0)
   permutation_filter(study.names(), other.names(), name => study.history_of(name).lead() < 0)
   permutation_filter(
@@ -142,6 +139,7 @@ proof fn same_visitors(study: Study, other: Study) {
 
   claim is_permutation(study.names(), other.names())
 
+  // Each study lists a name once if it has trials, and otherwise not at all.
   prove every name: Text { study.names().count_of(name) == other.names().count_of(name) } by {
     named_once(study, name)
     named_once(other, name)
