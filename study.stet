@@ -25,19 +25,22 @@ fn History.of_one(credit: Credit) -> History {
 }
 
 fn History.tally(self) -> Tally fails TallyFull {
-  ties = Size.of(@credited_ties + @uncredited_ties) else fail TallyFull {}
-  Tally { wins: @wins, losses: @losses, ties }
+  Tally { wins: @wins, losses: @losses, ties: sum_of(@credited_ties, @uncredited_ties) }
 }
 
-fn History.add(edit self, other: History) {
-  // A visitor's counts are part of the study's tally, so they have room if that had.
-  proved require @wins + other.wins <= 1 << 56 and @losses + other.losses <= 1 << 56
-  proved require @ties() + other.ties() <= 1 << 56
+// This has room whenever the study's tally had, as the claims of `record` and `merge` show. With a
+// `proved require` in place of the failure, each user's `stet add` would have to prove those again.
+fn History.add(edit self, other: History) fails TallyFull {
+  self = History {
+    wins: sum_of(@wins, other.wins),
+    losses: sum_of(@losses, other.losses),
+    credited_ties: sum_of(@credited_ties, other.credited_ties),
+    uncredited_ties: sum_of(@uncredited_ties, other.uncredited_ties),
+  }
+}
 
-  @wins += other.wins
-  @losses += other.losses
-  @credited_ties += other.credited_ties
-  @uncredited_ties += other.uncredited_ties
+fn sum_of(count: Size, more: Size) -> Size fails TallyFull {
+  Size.of(count + more) else fail TallyFull {}
 }
 
 pub fn Study.new() -> Study {
@@ -93,7 +96,13 @@ pub fn Study.merge(edit self, other: Study) fails TallyFull {
       (@histories.get(visitor) else no_trials).is_sum_of((old self).history_of(visitor), added)
     }
 
+    // This visitor's counts have room, since the tally's had.
+    spec before = @histories.get(name) else no_trials
     proof within_the_sums(@histories, name)
+    prove before.wins + history.wins <= @tally.wins
+    prove before.losses + history.losses <= @tally.losses
+    prove before.ties() + history.ties() <= @tally.ties
+
     @histories.get_or_insert(name, no_trials).add(history)
   }
 }
