@@ -1,7 +1,11 @@
 # Notes
 
 ## Open questions
-None.
+- **What if a ranking also holds the pinned item?** The ticket doesn't say. It's drafted as if neither
+  ranking held it (rule 21), since it may not appear twice, earn credit or move with the flips. So a
+  ranking gains nothing by placing that item well.
+- **Is an ignored pin's item still "pinned"?** It's taken not to be, since the ticket has that blend
+  be as it would without a pin (rule 23). So a ranking that holds the item may pick it and earn credit.
 
 ## Rules that must always hold
 1. No item appears twice.
@@ -18,10 +22,10 @@ None.
 8. At any limit, inverting all the flips gives every position that one ranking owned to the other, so
    choosing by position alone favors neither.
 9. The fair depth is the smaller of the rankings' counts of distinct items. Only that many positions,
-   from the top and counting the opening's, can earn credit. Neither owns a later one, which is a
-   second exception to the spec's crediting of the picker. The list still fills to its limit.
+   from the top and counting the opening's but not a pin's, can earn credit. Neither owns a later one,
+   which is a second exception to the spec's crediting of the picker. The list still fills to its limit.
 10. An item that only one ranking offered is never credited to the other, and above the fair depth
-    never to neither.
+    never to neither, unless it's pinned.
 11. A shared opening, however long, has one flip of its own, which is the first. Changing only that
     flip changes whose versions of the opening are shown, and no owner, order or later item.
 12. A blend fails only when it needs a flip that it wasn't given.
@@ -38,11 +42,19 @@ None.
     at most the risk, which has to be from 0.000000001 to 0.5.
 19. The p-value is the exact two-sided sign test's, to one part in a million, though below 1e-300 it
     may be 0. The interval is Clopper-Pearson's, with each end right to 0.000001.
+20. A pinned item is shown at its position, or last if the rankings run out before that, however the
+    flips fall. Neither ranking owns it, so it never earns any credit.
+21. The other positions are drafted as if neither ranking held the pinned item, and rules 2 to 4, 9 and
+    11 are about those rankings. The pin takes no turn and no flip, and doesn't end a shared opening.
+22. The pin counts toward the limit. No flip is needed for an item that no longer fits, and
+    `flips_needed` is enough with a pin too.
+23. A pin at or past the limit is ignored, and the blend is as it would be without one.
 
 ## Other rules
 - An item that a ranking repeats counts at its first place. The repeat costs no turn, and doesn't end
   the shared opening.
-- If the rankings hold different versions of one item, the picker's is shown.
+- If the rankings hold different versions of one item, the picker's is shown. Of a pinned item, the
+  pin's is.
 - An opening takes its flip even if the two versions are equal, so identical rankings need one.
 - A study's JSON lists its visitors in the order that it first met them. That order doesn't affect
   whether two studies are equal.
