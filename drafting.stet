@@ -3,12 +3,15 @@
 part of teamdraft
 
 // Which ranking earns the credit if an item is chosen. `neither` marks the opening that they share,
-// and the positions below the fair depth.
+// the positions below the fair depth, and a pinned item.
 pub type Owner = a | b | neither
 pub Owner is Json
 
 // The list to show. `owners[i]` is the owner of `items[i]`.
 pub data Blend<Item> { items: List<Item>, owners: List<Owner> }
+
+// An item to show at a fixed position, which is counted from 0.
+pub data Pin<Item> { item: Item, position: Size }
 
 // The draft needed more flips than it was given. Making one up would bias the trial.
 pub data OutOfFlips { given: Size }
@@ -42,14 +45,43 @@ pub fn flips_needed(a_size: Size, b_size: Size, limit: Size = Size.largest()) ->
 // A ranking owns its picks down to the fair depth, which is the smaller of the rankings' counts of
 // distinct items. Neither owns a later position, since one could win there by outlasting the other.
 //
-// The list stops at `limit` items, and neither ranking is read past that many distinct items.
+// A `pin` puts its item at its position, or last if the rankings run out first, and neither owns
+// it. The other positions are drafted as if neither ranking held that item. A pin whose position is
+// at or past the limit is ignored.
+//
+// The list stops at `limit` items, counting a pinned one, and neither ranking is read past that
+// many distinct items.
 pub fn blend<Item: Copy, Id: Key>(
   a: [Item],
   b: [Item],
   identity: pure fn(Item) -> Id,
   flips: [Bool],
   limit: Size = Size.largest(),
+  pin: Pin<Item>? = none,
 ) -> Blend<Item> fails OutOfFlips {
+  if pin is some(pinned) and pinned.position < limit {
+    var page = draft(a, b, identity, flips, limit - 1, pin)
+    position = min(pinned.position, page.items.size)
+    page.items.insert(position, pinned.item)
+    page.owners.insert(position, :neither)
+    return page
+  }
+
+  draft(a, b, identity, flips, limit, none)
+}
+
+// Drafts up to `limit` items, and passes over the pinned one. Filtering that out of the rankings
+// beforehand would read them to their ends.
+fn draft<Item: Copy, Id: Key>(
+  a: [Item],
+  b: [Item],
+  identity: pure fn(Item) -> Id,
+  flips: [Bool],
+  limit: Size,
+  pin: Pin<Item>?,
+) -> Blend<Item> fails OutOfFlips {
+  from a, b
+
   spec expected = drafted(a, b, identity, flips, limit)
 
   claim terminates
@@ -81,11 +113,12 @@ pub fn blend<Item: Copy, Id: Key>(
     }
   }
 
-  depth = fair_depth_within(a, b, identity, limit)
+  depth = fair_depth_within(a, b, identity, limit, pin)
   spec var pickers = List<Owner>()
   var items = List<Item>(), owners = List<Owner>(), shown = Set<Id>()
   var next_a: Size = 0, next_b: Size = 0, picks_a: Size = 0, picks_b: Size = 0
   var has_opening = false
+  if pin is some(pinned) { shown.put(identity(pinned.item)) }
   while items.size < limit {
     invariant drafted(a, b, identity, flips, items.size) returns so_far
       and identical(items, so_far.items)
@@ -161,9 +194,11 @@ fn fair_depth_within<Item, Id: Key>(
   b: [Item],
   identity: pure fn(Item) -> Id,
   limit: Size,
+  pin: Pin<Item>?,
 ) -> Size {
   claim result == min(fair_depth(a, b, identity), limit)
 
+  pinned_id = if pin is some(pinned) { some(identity(pinned.item)) } else { none }
   var seen_a = Set<Id>(), seen_b = Set<Id>(), next_a: Size = 0, next_b: Size = 0
   loop {
     decreases (a.size - next_a) + (b.size - next_b)
@@ -180,12 +215,14 @@ fn fair_depth_within<Item, Id: Key>(
     }
 
     if needs_a {
-      seen_a.put(identity(a[next_a]))
+      id = identity(a[next_a])
+      if id != pinned_id { seen_a.put(id) }
       next_a += 1
     }
 
     if needs_b {
-      seen_b.put(identity(b[next_b]))
+      id = identity(b[next_b])
+      if id != pinned_id { seen_b.put(id) }
       next_b += 1
     }
   }

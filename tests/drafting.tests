@@ -1,14 +1,9 @@
-import teamdraft { Blend, Credit, OutOfFlips, Trial, blend, flips_needed }
+import teamdraft { Credit, OutOfFlips, Trial, blend, flips_needed }
+import ./helpers { spelling }
 
-// Blends rankings of letters, and spells the result as the list and then its owners, with a
-// dash for neither.
+// Blends rankings of letters, and spells the result.
 fn spelled(a: Str, b: Str, flips: [Bool], limit: Size = Size.largest()) -> Text {
   spelling(blend(a.bytes, b.bytes, letter => letter, flips, limit))
-}
-
-fn spelling(blended: Blend<u8>) -> Text {
-  marks = blended.owners.map(owner => if owner == :neither { "-" } else { owner.name })
-  "{blended.items.utf8_lossy()} {marks.join("")}"
 }
 
 test "each round's flip says who goes first" {

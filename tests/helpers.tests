@@ -1,6 +1,12 @@
-// Helpers that build studies for the other tests.
+// Helpers that spell blends and build studies for the other tests.
 
-import teamdraft { Study, Trial }
+import teamdraft { Blend, Study, Trial }
+
+// Spells a blend of letters as the list and then its owners, with a dash for neither.
+pub fn spelling(blended: Blend<u8>) -> Text {
+  marks = blended.owners.map(owner => if owner == :neither { "-" } else { owner.name })
+  "{blended.items.utf8_lossy()} {marks.join("")}"
+}
 
 // W is a win, L is a loss and D is a tie with credit. O chooses an unowned item, and N nothing.
 pub fn trial(letter: Str) -> Trial {
