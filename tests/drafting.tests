@@ -1,4 +1,4 @@
-import teamdraft { Credit, OutOfFlips, Trial, blend, flips_needed }
+import teamdraft { Credit, OutOfFlips, Pin, Trial, blend, flips_needed }
 import ./helpers { spelling }
 
 // Blends rankings of letters, and spells the result.
@@ -196,6 +196,27 @@ test "no ranking is read past as many distinct items as the limit" (
     == blend(a.map(page => Int(page)), b.map(page => Int(page)), page => page, flips, limit)
 }
 
+test "a pin makes no ranking be read past as many distinct items as the limit" (
+  a: [Page],
+  b: [Page],
+  flips: [Bool; 8],
+  limit: Page,
+  item: Page,
+  position: Page,
+) {
+  pin = Pin<Int> { item, position }
+  blended = blend(
+    with_trap(a, limit),
+    with_trap(b, limit),
+    page => if page >= 0 { page } else { panic("read too far") },
+    flips,
+    limit,
+    pin,
+  )
+  expect blended
+    == blend(a.map(page => Int(page)), b.map(page => Int(page)), page => page, flips, limit, pin)
+}
+
 test "a long run of repeats isn't read once the other ranking has set the fair depth" {
   (short, repeating) = ([7, 7, 7, 7], [1, 2] + List.filled(1000, 3) + [99])
   is_swapped = each(false, true)
@@ -215,6 +236,15 @@ test "long rankings in opposite orders meet in the middle" {
   blended = blend(a, a.reversed(), n => n, List.filled(size / 2, true))
   expect blended.items
     == List.filled_by(size, at => if at % 2 == 0 { at / 2 } else { size - 1 - at / 2 })
+}
+
+test "long rankings in opposite orders meet in the middle around a pin" {
+  size = 200_000
+  a = List.filled_by(size + 1, i => i)
+  pin = Pin { item: size, position: 0 }
+  blended = blend(a, a.reversed(), n => n, List.filled(size / 2, true), pin: pin)
+  expect blended.items
+    == [size] + List.filled_by(size, at => if at % 2 == 0 { at / 2 } else { size - 1 - at / 2 })
 }
 
 test "long rankings of URLs in opposite orders meet in the middle" {

@@ -1,6 +1,6 @@
 // People whose choices say nothing about the rankings must not make either one win.
 
-import teamdraft { Tally, Trial, blend }
+import teamdraft { Pin, Tally, Trial, blend }
 
 // Every way that `count` flips can fall.
 fn all_flips(count: Size) -> List<List<Bool>> {
@@ -8,10 +8,16 @@ fn all_flips(count: Size) -> List<List<Bool>> {
 }
 
 // One trial for each way that the flips can fall and each position that a person can choose.
-fn tally_of_blind_choices(a: Str, b: Str, flip_count: Size, limit: Size = Size.largest()) -> Tally {
+fn tally_of_blind_choices(
+  a: Str,
+  b: Str,
+  flip_count: Size,
+  limit: Size = Size.largest(),
+  pin: Pin<u8>? = none,
+) -> Tally {
   var total = Tally.new()
   for flips in all_flips(flip_count) {
-    owners = blend(a.bytes, b.bytes, letter => letter, flips, limit).owners
+    owners = blend(a.bytes, b.bytes, letter => letter, flips, limit, pin).owners
     for position in 0..owners.size { total.add(Trial { owners, chosen: [position] }) }
   }
 
@@ -36,6 +42,25 @@ test "a list that stops at the fair depth has an owner for each position" {
     == Tally { wins: 24, losses: 24, ties: 0 }
   expect tally_of_blind_choices("PQRS", "XYZPQR", 4, limit: 4)
     == Tally { wins: 32, losses: 32, ties: 0 }
+}
+
+test "a ranking doesn't win because the other holds the pinned item" {
+  pin = Pin<u8> { item: 'P', position: each(0..=5) }
+  expect tally_of_blind_choices(each("PA", "AP"), "XYZ", 2, pin: pin)
+    == Tally { wins: 2, losses: 2, ties: 16 }
+}
+
+test "wherever the rankings hold a pinned item, no flips move it or give it an owner" {
+  (a, b) = (each("PABC", "APBC", "ABCP", "XPA", "P"), each("PXY", "XPA", "ABP", "XYZ"))
+  (position, limit) = (each(0..4), each(4, 10))
+  pin = Pin<u8> { item: 'P', position }
+  others = Set.of("{a}{b}".bytes).size - 1
+  for flips in all_flips(3) {
+    shown = blend(a.bytes, b.bytes, letter => letter, flips, limit, pin)
+    expect shown.items.count(letter => letter == 'P') == 1
+    expect shown.items[min(position, others)] == 'P'
+    expect shown.owners[min(position, others)] == :neither
+  }
 }
 
 data Hit { url: Text, has_poor_snippet: Bool = false }

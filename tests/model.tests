@@ -1,7 +1,7 @@
 // Compares the package with a slow draft that's played a round at a time, as the spec tells it.
 
 import json
-import teamdraft { Blend, Owner, Tally, Trial, blend, flips_needed }
+import teamdraft { Blend, Owner, Pin, Tally, Trial, blend, flips_needed }
 
 // With few pages, generated rankings often overlap and repeat themselves.
 type Page = Int where 0 <= it <= 7
@@ -67,20 +67,47 @@ fn model_blend(a: [Hit], b: [Hit], flips: [Bool], limit: Size) -> Blend<Hit> {
   }
 }
 
+// The rankings lose the pinned page and draft one item fewer, and the pin goes in among those.
+fn model_page(a: [Hit], b: [Hit], flips: [Bool], limit: Size, pin: Pin<Hit>?) -> Blend<Hit> {
+  pinned = pin else return model_blend(a, b, flips, limit)
+  if pinned.position >= limit { return model_blend(a, b, flips, limit) }
+
+  rest = model_blend(
+    a.filter(hit => hit.page != pinned.item.page),
+    b.filter(hit => hit.page != pinned.item.page),
+    flips,
+    limit - 1,
+  )
+  above = rest.items.first_items(pinned.position).size
+  Blend {
+    items: rest.items[..above] + [pinned.item] + rest.items[above..],
+    owners: rest.owners[..above] + [Owner.neither] + rest.owners[above..],
+  }
+}
+
 fn low_bits(bits: Int, count: Size) -> List<Bool> {
   List.filled_by(count, i => i < 8 and ((bits >> i) & 1) == 1)
 }
 
 // Matches items by a number, a text, a part that's borrowed from a text, and a tuple.
-fn expect_to_match_model(a: [Hit], b: [Hit], flips: [Bool], limit: Size = Size.largest()) {
-  modeled = model_blend(a, b, flips, limit)
-  expect blend(a, b, hit => hit.page, flips, limit) == modeled
+fn expect_to_match_model(
+  a: [Hit],
+  b: [Hit],
+  flips: [Bool],
+  limit: Size = Size.largest(),
+  pin: Pin<Hit>? = none,
+) {
+  modeled = model_page(a, b, flips, limit, pin)
+  expect blend(a, b, hit => hit.page, flips, limit, pin) == modeled
 
   (links_a, links_b) = (links_to(a), links_to(b))
+  link_pin = pin.map(pinned => Pin { item: links_to([pinned.item])[0], position: pinned.position })
   expected = Blend { items: links_to(modeled.items), owners: modeled.owners }
-  expect blend(links_a, links_b, link => link.url, flips, limit) == expected
-  expect blend(links_a, links_b, link => link.tracked_url.cut('?').0, flips, limit) == expected
-  expect blend(links_a, links_b, link => (link.url.size, link.url), flips, limit) == expected
+  expect blend(links_a, links_b, link => link.url, flips, limit, link_pin) == expected
+  expect blend(links_a, links_b, link => link.tracked_url.cut('?').0, flips, limit, link_pin)
+    == expected
+  expect blend(links_a, links_b, link => (link.url.size, link.url), flips, limit, link_pin)
+    == expected
 }
 
 test "a blend matches the model" (
@@ -94,6 +121,24 @@ test "a blend matches the model" (
   b = opening.map(page => Hit { page, version: 2 }) + rest_b
   flips = low_bits(bits, flips_needed(a.size, b.size, limit))
   expect_to_match_model(a, b, flips, limit)
+}
+
+// A little more than there are pages, so that some lists are full and others run out.
+type Place = Int where 0 <= it <= 10
+
+test "a blend with a pin matches the model" (
+  opening: [Page],
+  rest_a: [Hit],
+  rest_b: [Hit],
+  bits: u8,
+  limit: Place,
+  item: Hit,
+  position: Place,
+) {
+  a = opening.map(page => Hit { page, version: 1 }) + rest_a
+  b = opening.map(page => Hit { page, version: 2 }) + rest_b
+  flips = low_bits(bits, flips_needed(a.size, b.size, limit))
+  expect_to_match_model(a, b, flips, limit, Pin { item, position })
 }
 
 test "a blend of any texts matches the model" (
@@ -135,6 +180,22 @@ test "every small blend matches the model" {
       for bits in 0..8 {
         flips = low_bits(bits, flips_needed(a.size, b.size))
         expect_to_match_model(a, b, flips)
+      }
+    }
+  }
+}
+
+test "every small blend with a pin matches the model" {
+  (limit, position) = each((1, 0), (2, 2), (3, 1), (4, 3), (9, 0), (9, 8))
+  pin = Pin { item: Hit { page: 0, version: 3 }, position }
+  rankings_b = small_rankings(2)
+  for a in small_rankings(1) {
+    for b in rankings_b {
+      flip_count = flips_needed(a.size, b.size, limit)
+      for bits in 0..1 << flip_count {
+        flips = low_bits(bits, flip_count)
+        expect blend(a, b, hit => hit.page, flips, limit, pin)
+          == model_page(a, b, flips, limit, pin)
       }
     }
   }
