@@ -42,8 +42,8 @@ pub spec fn fair_depth<Item, Id: Key>(a: [Item], b: [Item], identity: fn(Item) -
   min(without_repeats(a, identity).size, without_repeats(b, identity).size)
 }
 
-// `pickers` says whose turn added each item, or `neither` in the shared opening. `owners` says who
-// earns the credit for it.
+// `pickers` says whose turn added each item, or `neither` in the shared opening and at a pin.
+// `owners` says who earns the credit for it.
 pub spec data Draft<Item> { items: List<Item>, pickers: List<Owner>, owners: List<Owner> }
 pub spec data NoFlip {}
 
@@ -127,4 +127,48 @@ pub spec fn whose_turn(pickers: [Owner], flips: [Bool]) -> Owner fails NoFlip {
 pub spec fn favored_by(flips: [Bool], index: Int) -> Owner fails NoFlip {
   flip = flips.get(index) else fail NoFlip {}
   if flip { :a } else { :b }
+}
+
+// The whole list: the draft of the items that aren't pinned, with the pin among them.
+pub spec fn laid_out<Item, Id: Key>(
+  a: [Item],
+  b: [Item],
+  identity: fn(Item) -> Id,
+  flips: [Bool],
+  limit: Int,
+  pin: Pin<Item>?,
+) -> Draft<Item> fails NoFlip {
+  pinned = in_force(pin, limit) else return drafted(a, b, identity, flips, limit)
+  rest = drafted(unpinned(a, pin, identity), unpinned(b, pin, identity), identity, flips, limit - 1)
+  at = min(pinned.position, rest.items.size)
+  Draft {
+    items: inserted(rest.items, at, pinned.item),
+    pickers: inserted(rest.pickers, at, :neither),
+    owners: inserted(rest.owners, at, :neither),
+  }
+}
+
+// The pin, unless it's ignored.
+pub spec fn in_force<Item>(pin: Pin<Item>?, limit: Int) -> Pin<Item>? {
+  if pin is some(pinned) and pinned.position < limit { pin } else { none }
+}
+
+pub spec fn is_pinned<Item, Id: Key>(
+  item: Item,
+  pin: Pin<Item>?,
+  identity: fn(Item) -> Id,
+) -> Bool {
+  pin is some(pinned) and identity(item) == identity(pinned.item)
+}
+
+pub spec fn unpinned<Item, Id: Key>(
+  ranking: [Item],
+  pin: Pin<Item>?,
+  identity: fn(Item) -> Id,
+) -> [Item] {
+  if pin is none { ranking } else { ranking.filter(item => not is_pinned(item, pin, identity)) }
+}
+
+pub spec fn inserted<T>(list: [T], at: Int, value: T) -> [T] {
+  if 0 <= at <= list.size { list[..at] + [value] + list[at..] } else { list }
 }

@@ -59,30 +59,9 @@ pub fn blend<Item: Copy, Id: Key>(
   limit: Size = Size.largest(),
   pin: Pin<Item>? = none,
 ) -> Blend<Item> fails OutOfFlips {
-  if pin is some(pinned) and pinned.position < limit {
-    var page = draft(a, b, identity, flips, limit - 1, pin)
-    position = min(pinned.position, page.items.size)
-    page.items.insert(position, pinned.item)
-    page.owners.insert(position, :neither)
-    return page
-  }
-
-  draft(a, b, identity, flips, limit, none)
-}
-
-// Drafts up to `limit` items, and passes over the pinned one. Filtering that out of the rankings
-// beforehand would read them to their ends.
-fn draft<Item: Copy, Id: Key>(
-  a: [Item],
-  b: [Item],
-  identity: pure fn(Item) -> Id,
-  flips: [Bool],
-  limit: Size,
-  pin: Pin<Item>?,
-) -> Blend<Item> fails OutOfFlips {
-  from a, b
-
-  spec expected = drafted(a, b, identity, flips, limit)
+  spec expected = laid_out(a, b, identity, flips, limit, pin)
+  spec rest_a = unpinned(a, in_force(pin, limit), identity)
+  spec rest_b = unpinned(b, in_force(pin, limit), identity)
 
   claim terminates
   claim succeeds == (expected succeeds)
@@ -106,8 +85,82 @@ fn draft<Item: Copy, Id: Key>(
   // The picks are balanced wherever a person stops reading, if both rankings had items left there.
   claim if succeeds {
     every n in 0..=result.items.size {
-      if has_items_left(a, result.items[..n], identity)
-          and has_items_left(b, result.items[..n], identity) {
+      if has_items_left(rest_a, result.items[..n], identity)
+          and has_items_left(rest_b, result.items[..n], identity) {
+        is_balanced(expected.pickers[..n])
+      }
+    }
+  }
+
+  // A pinned item is at its position, or last in a shorter list, and has no owner.
+  claim if succeeds and pin is some(pinned) and pinned.position < limit {
+    identical(result.items.get(min(pinned.position, result.items.size - 1)), some(pinned.item))
+      and every at, item in result.items {
+        if identity(item) == identity(pinned.item) { result.owners[at] == :neither }
+      }
+  }
+
+  if pin is some(pinned) and pinned.position < limit {
+    var page = draft(a, b, identity, flips, limit - 1, pin)
+    position = min(pinned.position, page.items.size)
+    proof pin_keeps_the_balance(
+      rest_a,
+      rest_b,
+      identity,
+      drafted(rest_a, rest_b, identity, flips, limit - 1),
+      position,
+      pinned.item,
+    )
+    page.items.insert(position, pinned.item)
+    page.owners.insert(position, :neither)
+    return page
+  }
+
+  draft(a, b, identity, flips, limit, none)
+}
+
+// Drafts up to `limit` items, and passes over the pinned one. Filtering that out of the rankings
+// beforehand would read them to their ends.
+fn draft<Item: Copy, Id: Key>(
+  a: [Item],
+  b: [Item],
+  identity: pure fn(Item) -> Id,
+  flips: [Bool],
+  limit: Size,
+  pin: Pin<Item>?,
+) -> Blend<Item> fails OutOfFlips {
+  from a, b
+
+  spec rest_a = unpinned(a, pin, identity)
+  spec rest_b = unpinned(b, pin, identity)
+  spec expected = drafted(rest_a, rest_b, identity, flips, limit)
+
+  claim terminates
+  claim succeeds == (expected succeeds)
+  claim if succeeds {
+    identical(result.items, expected.items) and result.owners == expected.owners
+  }
+
+  claim if flips.size >= flips_needed(a.size, b.size, limit) { succeeds }
+  claim if fails OutOfFlips(problem) { problem.given == flips.size }
+  claim if succeeds {
+    result.owners.size == result.items.size and result.items.size <= limit
+  }
+
+  claim if succeeds { has_no_repeats(result.items, identity) }
+  claim if succeeds {
+    every item in result.items { not is_pinned(item, pin, identity) }
+  }
+
+  claim if succeeds and result.items.size < limit {
+    not has_items_left(rest_a, result.items, identity)
+      and not has_items_left(rest_b, result.items, identity)
+  }
+
+  claim if succeeds {
+    every n in 0..=result.items.size {
+      if has_items_left(rest_a, result.items[..n], identity)
+          and has_items_left(rest_b, result.items[..n], identity) {
         is_balanced(expected.pickers[..n])
       }
     }
@@ -120,24 +173,28 @@ fn draft<Item: Copy, Id: Key>(
   var has_opening = false
   if pin is some(pinned) { shown.put(identity(pinned.item)) }
   while items.size < limit {
-    invariant drafted(a, b, identity, flips, items.size) returns so_far
+    invariant drafted(rest_a, rest_b, identity, flips, items.size) returns so_far
       and identical(items, so_far.items)
       and pickers == so_far.pickers
       and owners == so_far.owners
     invariant owners.size == items.size and pickers.size == items.size and items.size <= limit
     invariant every id: Id {
-      shown.has(id) == any item in items { identity(item) == id }
+      shown.has(id)
+        == ((pin is some(pinned) and identity(pinned.item) == id)
+          or any item in items { identity(item) == id })
     }
 
     invariant has_no_repeats(items, identity)
-    invariant next_a <= a.size and every at in 0..next_a { is_among(a[at], items, identity) }
-    invariant next_b <= b.size and every at in 0..next_b { is_among(b[at], items, identity) }
+    invariant every item in items { not is_pinned(item, pin, identity) }
+    invariant next_a <= a.size and every at in 0..next_a { is_taken(a[at], items, pin, identity) }
+    invariant next_b <= b.size and every at in 0..next_b { is_taken(b[at], items, pin, identity) }
     invariant picks_a == pickers.count_of(:a) and picks_b == pickers.count_of(:b)
     invariant has_opening == pickers.has(:neither)
     invariant picks_a + Int(has_opening) <= next_a and picks_b + Int(has_opening) <= next_b
     invariant picks_a + picks_b + Int(has_opening) <= items.size
     invariant every n in 0..=items.size {
-      if has_items_left(a, items[..n], identity) and has_items_left(b, items[..n], identity) {
+      if has_items_left(rest_a, items[..n], identity)
+          and has_items_left(rest_b, items[..n], identity) {
         is_balanced(pickers[..n])
       }
     }
@@ -146,10 +203,12 @@ fn draft<Item: Copy, Id: Key>(
     next_b = skip_shown(b, next_b, identity, shown)
     a_has_more = next_a < a.size
     b_has_more = next_b < b.size
-    prove every at in 0..next_a { is_among(a[at], items, identity) }
-    prove every at in 0..next_b { is_among(b[at], items, identity) }
-    proof first_unshown_is_best(a, items, next_a, identity)
-    proof first_unshown_is_best(b, items, next_b, identity)
+    prove every at in 0..next_a { is_taken(a[at], items, pin, identity) }
+    prove every at in 0..next_b { is_taken(b[at], items, pin, identity) }
+    prove if a_has_more { not shown.has(identity(a[next_a])) }
+    prove if b_has_more { not shown.has(identity(b[next_b])) }
+    proof first_unshown_is_best(a, items, next_a, pin, identity)
+    proof first_unshown_is_best(b, items, next_b, pin, identity)
     if not a_has_more and not b_has_more { break }
 
     prove (picks_a == 0 and picks_b == 0) == pickers.all(picker => picker == :neither)
@@ -159,7 +218,7 @@ fn draft<Item: Copy, Id: Key>(
       and b_has_more
       and identity(a[next_a]) == identity(b[next_b])
 
-    proof stays_ended(a, b, identity, flips, items.size + 1, limit)
+    proof stays_ended(rest_a, rest_b, identity, flips, items.size + 1, limit)
     is_from_a = if is_shared {
       flip_at(0, flips)
     } else if a_has_more and b_has_more {
@@ -187,8 +246,9 @@ fn draft<Item: Copy, Id: Key>(
   Blend { items, owners }
 }
 
-// Returns the fair depth, or `limit` if that's smaller. It doesn't read the ranking that's ahead in
-// distinct items, so a long run of repeats there costs nothing if the other ends first.
+// Returns the fair depth of the items that aren't pinned, or `limit` if that's smaller. It doesn't
+// read the ranking that's ahead in distinct items, so a long run of repeats there costs nothing if
+// the other ends first.
 fn fair_depth_within<Item, Id: Key>(
   a: [Item],
   b: [Item],
@@ -196,21 +256,23 @@ fn fair_depth_within<Item, Id: Key>(
   limit: Size,
   pin: Pin<Item>?,
 ) -> Size {
-  claim result == min(fair_depth(a, b, identity), limit)
+  claim result
+    == min(fair_depth(unpinned(a, pin, identity), unpinned(b, pin, identity), identity), limit)
 
   pinned_id = if pin is some(pinned) { some(identity(pinned.item)) } else { none }
   var seen_a = Set<Id>(), seen_b = Set<Id>(), next_a: Size = 0, next_b: Size = 0
   loop {
     decreases (a.size - next_a) + (b.size - next_b)
-    invariant has_seen(seen_a, a, next_a, identity) and has_seen(seen_b, b, next_b, identity)
+    invariant has_seen(seen_a, a, next_a, pin, identity)
+      and has_seen(seen_b, b, next_b, pin, identity)
     invariant min(seen_a.size, seen_b.size) <= limit
 
     depth = min(seen_a.size, seen_b.size)
     needs_a = seen_a.size == depth
     needs_b = seen_b.size == depth
     if depth == limit or (needs_a and next_a == a.size) or (needs_b and next_b == b.size) {
-      proof no_fewer_than_a_prefix(a, next_a, identity)
-      proof no_fewer_than_a_prefix(b, next_b, identity)
+      proof no_fewer_than_a_prefix(a, next_a, pin, identity)
+      proof no_fewer_than_a_prefix(b, next_b, pin, identity)
       return depth
     }
 

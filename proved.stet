@@ -6,7 +6,7 @@ import ./experiment
 import ./fairness
 import ./laws
 import ./study_laws
-import ./teamdraft { Blend, blend, drafted }
+import ./teamdraft { Blend, Pin, blend, laid_out }
 
 // Two items can have the same identity and still differ.
 pub data Hit { page: Int, url: Text, score: F64 }
@@ -18,54 +18,76 @@ pub fn page_and_url_of(hit: Hit) -> (Int, Text) { (hit.page, hit.url) }
 pub fn same_page(page: Int) -> Int { page }
 pub fn same_url(url: Text) -> Text { url }
 
-pub fn blend_by_page(a: [Hit], b: [Hit], flips: [Bool], limit: Size) -> Blend<Hit> {
-  claim if succeeds { result.owners == drafted(a, b, page_of, flips, limit).owners }
+pub fn blend_by_page(a: [Hit], b: [Hit], flips: [Bool], limit: Size, pin: Pin<Hit>?) -> Blend<Hit> {
+  claim if succeeds {
+    result.owners == laid_out(a, b, page_of, flips, limit, pin).owners
+  }
 
   proof cite_laws(a, b, page_of, flips, limit)  // This has the laws proved for these types.
-  blend(a, b, page_of, flips, limit)
+  blend(a, b, page_of, flips, limit, pin)
 }
 
-pub fn blend_by_url(a: [Hit], b: [Hit], flips: [Bool], limit: Size) -> Blend<Hit> {
-  claim if succeeds { result.owners == drafted(a, b, url_of, flips, limit).owners }
+pub fn blend_by_url(a: [Hit], b: [Hit], flips: [Bool], limit: Size, pin: Pin<Hit>?) -> Blend<Hit> {
+  claim if succeeds {
+    result.owners == laid_out(a, b, url_of, flips, limit, pin).owners
+  }
 
   proof cite_laws(a, b, url_of, flips, limit)  // This has the laws proved for these types.
-  blend(a, b, url_of, flips, limit)
+  blend(a, b, url_of, flips, limit, pin)
 }
 
-pub fn blend_by_borrowed_url(a: [Hit], b: [Hit], flips: [Bool], limit: Size) -> Blend<Hit> {
+pub fn blend_by_borrowed_url(
+  a: [Hit],
+  b: [Hit],
+  flips: [Bool],
+  limit: Size,
+  pin: Pin<Hit>?,
+) -> Blend<Hit> {
   claim if succeeds {
-    result.owners == drafted(a, b, borrowed_url_of, flips, limit).owners
+    result.owners == laid_out(a, b, borrowed_url_of, flips, limit, pin).owners
   }
 
   proof cite_laws(a, b, borrowed_url_of, flips, limit)  // This has the laws proved for these types.
-  blend(a, b, borrowed_url_of, flips, limit)
+  blend(a, b, borrowed_url_of, flips, limit, pin)
 }
 
-pub fn blend_by_page_and_url(a: [Hit], b: [Hit], flips: [Bool], limit: Size) -> Blend<Hit> {
+pub fn blend_by_page_and_url(
+  a: [Hit],
+  b: [Hit],
+  flips: [Bool],
+  limit: Size,
+  pin: Pin<Hit>?,
+) -> Blend<Hit> {
   claim if succeeds {
-    result.owners == drafted(a, b, page_and_url_of, flips, limit).owners
+    result.owners == laid_out(a, b, page_and_url_of, flips, limit, pin).owners
   }
 
   proof cite_laws(a, b, page_and_url_of, flips, limit)  // This has the laws proved for these types.
-  blend(a, b, page_and_url_of, flips, limit)
+  blend(a, b, page_and_url_of, flips, limit, pin)
 }
 
-pub fn blend_pages(a: [Int], b: [Int], flips: [Bool], limit: Size) -> Blend<Int> {
+pub fn blend_pages(a: [Int], b: [Int], flips: [Bool], limit: Size, pin: Pin<Int>?) -> Blend<Int> {
   claim if succeeds {
-    result.owners == drafted(a, b, same_page, flips, limit).owners
+    result.owners == laid_out(a, b, same_page, flips, limit, pin).owners
   }
 
   proof cite_laws(a, b, same_page, flips, limit)  // This has the laws proved for these types.
-  blend(a, b, same_page, flips, limit)
+  blend(a, b, same_page, flips, limit, pin)
 }
 
-pub fn blend_urls(a: [Text], b: [Text], flips: [Bool], limit: Size) -> Blend<Text> {
+pub fn blend_urls(
+  a: [Text],
+  b: [Text],
+  flips: [Bool],
+  limit: Size,
+  pin: Pin<Text>?,
+) -> Blend<Text> {
   claim if succeeds {
-    result.owners == drafted(a, b, same_url, flips, limit).owners
+    result.owners == laid_out(a, b, same_url, flips, limit, pin).owners
   }
 
   proof cite_laws(a, b, same_url, flips, limit)  // This has the laws proved for these types.
-  blend(a, b, same_url, flips, limit)
+  blend(a, b, same_url, flips, limit, pin)
 }
 
 // Citing a law once has it proved for all arguments of those types. Add any new generic law here.

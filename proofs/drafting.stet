@@ -26,43 +26,111 @@ proof fn stays_ended<Item, Id: Key>(
   if turns < more { stays_ended(a, b, identity, flips, turns, more - 1) }
 }
 
+spec fn is_taken<Item, Id: Key>(
+  item: Item,
+  shown: [Item],
+  pin: Pin<Item>?,
+  identity: fn(Item) -> Id,
+) -> Bool {
+  is_among(item, shown, identity) or is_pinned(item, pin, identity)
+}
+
 proof fn first_unshown_is_best<Item, Id: Key>(
   ranking: [Item],
   shown: [Item],
   next: Int,
+  pin: Pin<Item>?,
   identity: fn(Item) -> Id,
 ) {
   require 0 <= next <= ranking.size
-    and every at in 0..next { is_among(ranking[at], shown, identity) }
-  require next == ranking.size or not is_among(ranking[next], shown, identity)
+    and every at in 0..next { is_taken(ranking[at], shown, pin, identity) }
+  require next == ranking.size or not is_taken(ranking[next], shown, pin, identity)
 
-  claim identical(best_left(ranking, shown, identity), ranking.get(next))
+  claim identical(best_left(unpinned(ranking, pin, identity), shown, identity), ranking.get(next))
 }
 
-// The set holds just the identities of the ranking's first `size` items.
+// The set holds just the identities of the ranking's first `size` items, apart from a pinned one.
 spec fn has_seen<Item, Id: Key>(
   seen: Set<Id>,
   ranking: [Item],
   size: Int,
+  pin: Pin<Item>?,
   identity: fn(Item) -> Id,
 ) -> Bool {
   0 <= size <= ranking.size
-    and seen.size == without_repeats(ranking[..size], identity).size
+    and seen.size == without_repeats(unpinned(ranking[..size], pin, identity), identity).size
     and every id: Id {
-      seen.has(id) == any item in ranking[..size] { identity(item) == id }
+      seen.has(id) == any item in unpinned(ranking[..size], pin, identity) { identity(item) == id }
     }
 }
 
 proof fn no_fewer_than_a_prefix<Item, Id: Key>(
   ranking: [Item],
   size: Int,
+  pin: Pin<Item>?,
   identity: fn(Item) -> Id,
 ) {
   require 0 <= size <= ranking.size
 
-  claim without_repeats(ranking[..size], identity).size <= without_repeats(ranking, identity).size
+  claim without_repeats(unpinned(ranking[..size], pin, identity), identity).size
+    <= without_repeats(unpinned(ranking, pin, identity), identity).size
 
   if size < ranking.size {
-    no_fewer_than_a_prefix(ranking[..ranking.size - 1], size, identity)
+    no_fewer_than_a_prefix(ranking[..ranking.size - 1], size, pin, identity)
+  }
+}
+
+spec fn is_balanced_throughout<Item, Id: Key>(
+  a: [Item],
+  b: [Item],
+  identity: fn(Item) -> Id,
+  items: [Item],
+  pickers: [Owner],
+) -> Bool {
+  pickers.size == items.size and every n in 0..=items.size {
+    if has_items_left(a, items[..n], identity) and has_items_left(b, items[..n], identity) {
+      is_balanced(pickers[..n])
+    }
+  }
+}
+
+proof fn pin_keeps_the_balance<Item, Id: Key>(
+  a: [Item],
+  b: [Item],
+  identity: fn(Item) -> Id,
+  rest: Draft<Item>,
+  at: Int,
+  item: Item,
+) {
+  require 0 <= at <= rest.items.size
+  require is_balanced_throughout(a, b, identity, rest.items, rest.pickers)
+
+  spec items = inserted(rest.items, at, item)
+  spec pickers = inserted(rest.pickers, at, :neither)
+
+  claim is_balanced_throughout(a, b, identity, items, pickers)
+
+  prove every n in 0..=items.size {
+    if has_items_left(a, items[..n], identity) and has_items_left(b, items[..n], identity) {
+      is_balanced(pickers[..n])
+    }
+  } by {
+    drafted_size = if n <= at { n } else { n - 1 }
+    prove identical(
+      items[..n],
+      if n <= at { rest.items[..n] } else { inserted(rest.items[..n - 1], at, item) },
+    )
+    prove pickers[..n]
+      == if n <= at { rest.pickers[..n] } else { inserted(rest.pickers[..n - 1], at, :neither) }
+    prove if has_items_left(a, items[..n], identity) {
+      has_items_left(a, rest.items[..drafted_size], identity)
+    }
+
+    prove if has_items_left(b, items[..n], identity) {
+      has_items_left(b, rest.items[..drafted_size], identity)
+    }
+
+    prove pickers[..n].count_of(:a) == rest.pickers[..drafted_size].count_of(:a)
+    prove pickers[..n].count_of(:b) == rest.pickers[..drafted_size].count_of(:b)
   }
 }
