@@ -1,8 +1,11 @@
 // Follows the rules all the way from rankings and chosen positions to wins, losses and ties. Like
 // laws.stet, this is only here for its proofs.
 
-import ./laws { mirrored }
-import ./teamdraft { Outcome, Owner, Tally, Trial, best_left, blend, drafted, is_among, tally }
+import ./laws { mirrored, turns_within }
+import ./teamdraft {
+  Outcome, Owner, Pin, Tally, Trial, best_left, blend, drafted, in_force, is_among, laid_out, tally,
+  unpinned,
+}
 
 // All that goes into one trial.
 pub data Search<Item> {
@@ -10,6 +13,7 @@ pub data Search<Item> {
   b: List<Item>,
   flips: List<Bool>,
   limit: Size,
+  pin: Pin<Item>? = none,
   chosen: List<Int>,
 }
 
@@ -32,13 +36,16 @@ fn trial_of<Item: Copy, Id: Key>(search: Search<Item>, identity: pure fn(Item) -
     outcome_of(search, identity) is none
   }
 
-  shown = blend(search.a, search.b, identity, search.flips, search.limit)
+  shown = blend(search.a, search.b, identity, search.flips, search.limit, search.pin)
   Trial { owners: shown.owners, chosen: search.chosen }
 }
 
 // How a search should go for `a`, or none if it has too few flips or a position outside its list.
 pub spec fn outcome_of<Item, Id: Key>(search: Search<Item>, identity: fn(Item) -> Id) -> Outcome? {
-  draft = drafted(search.a, search.b, identity, search.flips, search.limit) catch _ { return none }
+  draft = laid_out(search.a, search.b, identity, search.flips, search.limit, search.pin) catch _ {
+    return none
+  }
+
   if any position in search.chosen { not 0 <= position < draft.owners.size } { return none }
   outcome_for(
     credit_of(:a, draft.owners, search.chosen) - credit_of(:b, draft.owners, search.chosen)
@@ -58,6 +65,7 @@ pub spec fn is_swap_of<Item>(swapped: Search<Item>, search: Search<Item>) -> Boo
     and identical(swapped.b, search.a)
     and swapped.flips == search.flips.map(flip => not flip)
     and swapped.limit == search.limit
+    and identical(swapped.pin, search.pin)
     and swapped.chosen == search.chosen
 }
 
@@ -98,9 +106,16 @@ pub spec fn shares<Item, Id: Key>(
   opening: [Item],
   identity: fn(Item) -> Id,
 ) -> Bool {
-  opens_with(search.a, opening, identity)
-    and opens_with(search.b, opening, identity)
-    and opening.size <= search.limit
+  pin = in_force(search.pin, search.limit)
+  opens_with(unpinned(search.a, pin, identity), opening, identity)
+    and opens_with(unpinned(search.b, pin, identity), opening, identity)
+    and opening_end(search, opening) <= search.limit
+}
+
+// How many positions the opening takes up, along with any pin that's in it or just after it.
+pub spec fn opening_end<Item>(search: Search<Item>, opening: [Item]) -> Int {
+  opening.size
+    + Int(in_force(search.pin, search.limit) is some(pinned) and pinned.position <= opening.size)
 }
 
 // The searches differ only in which of the first `size` positions were chosen.
@@ -120,7 +135,7 @@ pub proof fn openings_never_change_the_tally<Item: Copy, Id: Key>(
   require others.size == searches.size and openings.size == searches.size
   require every at in 0..searches.size {
     shares(searches[at], openings[at], identity)
-      and differ_within(searches[at], others[at], openings[at].size)
+      and differ_within(searches[at], others[at], opening_end(searches[at], openings[at]))
   }
 
   claim if run(searches, identity) returns total { run(others, identity) == total }
@@ -141,7 +156,7 @@ pub proof fn openings_alone_give_ties<Item: Copy, Id: Key>(
   require openings.size == searches.size
   require every at, search in searches {
     shares(search, openings[at], identity)
-      and search.chosen.all(position => position < openings[at].size)
+      and search.chosen.all(position => position < opening_end(search, openings[at]))
   }
 
   claim if run(searches, identity) returns total {
@@ -170,8 +185,12 @@ proof fn outcomes_mirror<Item, Id: Key>(
 
   claim are_opposite(outcome_of(search, identity), outcome_of(swapped, identity))
 
-  laws.drafts_mirror(search.a, search.b, identity, search.flips, swapped.flips, search.limit)
-  laws.drafts_mirror(search.b, search.a, identity, swapped.flips, search.flips, search.limit)
+  laws.layouts_mirror(
+    search.a, search.b, identity, search.flips, swapped.flips, search.limit, search.pin,
+  )
+  laws.layouts_mirror(
+    search.b, search.a, identity, swapped.flips, search.flips, search.limit, search.pin,
+  )
 }
 
 proof fn opening_never_changes_the_outcome<Item, Id: Key>(
@@ -180,11 +199,12 @@ proof fn opening_never_changes_the_outcome<Item, Id: Key>(
   opening: [Item],
   identity: fn(Item) -> Id,
 ) {
-  require shares(search, opening, identity) and differ_within(search, other, opening.size)
+  require shares(search, opening, identity)
+    and differ_within(search, other, opening_end(search, opening))
 
   claim outcome_of(search, identity) == outcome_of(other, identity)
 
-  draft_starts_with_the_opening(search.a, search.b, opening, identity, search.flips, search.limit)
+  opening_is_unowned(search, opening, identity)
 }
 
 proof fn opening_alone_gives_a_tie<Item, Id: Key>(
@@ -193,11 +213,30 @@ proof fn opening_alone_gives_a_tie<Item, Id: Key>(
   identity: fn(Item) -> Id,
 ) {
   require shares(search, opening, identity)
-    and search.chosen.all(position => position < opening.size)
+    and search.chosen.all(position => position < opening_end(search, opening))
 
   claim (outcome_of(search, identity) else :tie) == :tie
 
-  draft_starts_with_the_opening(search.a, search.b, opening, identity, search.flips, search.limit)
+  opening_is_unowned(search, opening, identity)
+}
+
+proof fn opening_is_unowned<Item, Id: Key>(
+  search: Search<Item>,
+  opening: [Item],
+  identity: fn(Item) -> Id,
+) {
+  require shares(search, opening, identity)
+
+  claim if laid_out(
+    search.a, search.b, identity, search.flips, search.limit, search.pin,
+  ) returns page {
+    every at in 0..opening_end(search, opening) { page.owners.get(at) == :neither }
+  }
+
+  pin = in_force(search.pin, search.limit)
+  (rest_a, rest_b) = (unpinned(search.a, pin, identity), unpinned(search.b, pin, identity))
+  turns = turns_within(search.limit, search.pin)
+  draft_starts_with_the_opening(rest_a, rest_b, opening, identity, search.flips, turns)
 }
 
 pub proof fn draft_starts_with_the_opening<Item, Id: Key>(

@@ -46,3 +46,13 @@ test "choices in a shared opening change nothing, even if a ranking repeats part
   )
   expect run(searches, url => url) == Tally { wins: 2, losses: 1, ties: 3 }
 }
+
+test "a pin inside a shared opening moves its end down, and changes no outcome" {
+  pin = Pin<Text> { item: "/sale", position: each(0..=1) }
+  searches = [1, 2, 3].map(position => Search {
+    ..searching("tea sale pots cups", "tea jars lids", [true, true], [0, position]),
+    pin,
+  })
+
+  expect run(searches, url => url) == Tally { wins: 1, losses: 1, ties: 1 }
+}

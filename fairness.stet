@@ -2,8 +2,11 @@
 // this is only here for its proofs.
 
 import ./experiment { opens_with }
-import ./laws { mirrored }
-import ./teamdraft { best_left, blend, drafted, fair_depth, has_items_left, without_repeats }
+import ./laws { mirrored, place_in_draft, turns_within }
+import ./teamdraft {
+  Pin, best_left, blend, drafted, fair_depth, has_items_left, in_force, is_pinned, unpinned,
+  without_repeats,
+}
 
 // At any limit, the opposite flips give each position that one ranking owned to the other. So with
 // fair coins, each is as likely to own it.
@@ -14,20 +17,24 @@ pub proof fn opposite_flips_exchange_the_owners<Item: Copy, Id: Key>(
   flips: [Bool],
   opposite: [Bool],
   limit: Size,
+  pin: Pin<Item>?,
 ) {
   require opposite == flips.map(flip => not flip)
 
-  claim if blend(a, b, identity, flips, limit) returns one
-      and blend(a, b, identity, opposite, limit) returns other {
+  claim if blend(a, b, identity, flips, limit, pin) returns one
+      and blend(a, b, identity, opposite, limit, pin) returns other {
     other.owners == one.owners.map(mirrored)
   }
 
-  depth = min(limit, fair_depth(a, b, identity))
-  opposite_drafts_mirror(a, b, identity, flips, opposite, depth)
-  pickers_are_kept(a, b, identity, flips, depth, limit)
-  pickers_are_kept(a, b, identity, opposite, depth, limit)
-  flips_never_shorten_the_list(a, b, identity, flips, opposite, limit)
-  flips_never_shorten_the_list(a, b, identity, opposite, flips, limit)
+  rest_a = unpinned(a, in_force(pin, limit), identity)
+  rest_b = unpinned(b, in_force(pin, limit), identity)
+  turns = turns_within(limit, pin)
+  depth = min(turns, fair_depth(rest_a, rest_b, identity))
+  opposite_drafts_mirror(rest_a, rest_b, identity, flips, opposite, depth)
+  pickers_are_kept(rest_a, rest_b, identity, flips, depth, turns)
+  pickers_are_kept(rest_a, rest_b, identity, opposite, depth, turns)
+  flips_never_shorten_the_list(a, b, identity, flips, opposite, limit, pin)
+  flips_never_shorten_the_list(a, b, identity, opposite, flips, limit, pin)
 }
 
 // The rankings share an opening, and this is all of it.
@@ -55,25 +62,38 @@ pub proof fn opening_flip_only_picks_versions<Item: Copy, Id: Key>(
   heads: [Bool],
   tails: [Bool],
   limit: Size,
+  pin: Pin<Item>?,
 ) {
-  require is_whole_opening(opening, a, b, identity)
+  spec rest_a = unpinned(a, in_force(pin, limit), identity)
+  spec rest_b = unpinned(b, in_force(pin, limit), identity)
+
+  require is_whole_opening(opening, rest_a, rest_b, identity)
   require heads.first() == true and tails.first() == false and heads[1..] == tails[1..]
 
-  claim (blend(a, b, identity, heads, limit) succeeds)
-    == (blend(a, b, identity, tails, limit) succeeds)
-  claim if blend(a, b, identity, heads, limit) returns one
-      and blend(a, b, identity, tails, limit) returns other {
+  claim (blend(a, b, identity, heads, limit, pin) succeeds)
+    == (blend(a, b, identity, tails, limit, pin) succeeds)
+  claim if blend(a, b, identity, heads, limit, pin) returns one
+      and blend(a, b, identity, tails, limit, pin) returns other {
     other.owners == one.owners and every at in 0..one.items.size {
-      if at < opening.size {
-        identical(one.items.get(at), best_left(a, opening[..at], identity))
-          and identical(other.items.get(at), best_left(b, opening[..at], identity))
+      place = place_in_draft(at, limit, pin)
+      if place < opening.size and not is_pinned(one.items[at], in_force(pin, limit), identity) {
+        identical(one.items.get(at), best_left(rest_a, opening[..place], identity))
+          and identical(other.items.get(at), best_left(rest_b, opening[..place], identity))
       } else {
         identical(other.items[at], one.items[at])
       }
     }
   }
 
-  drafts_differ_only_in_versions(a, b, identity, opening, heads, tails, limit)
+  drafts_differ_only_in_versions(
+    rest_a,
+    rest_b,
+    identity,
+    opening,
+    heads,
+    tails,
+    turns_within(limit, pin),
+  )
 }
 
 // The rest are steps toward those laws.
@@ -160,15 +180,18 @@ proof fn flips_never_shorten_the_list<Item: Copy, Id: Key>(
   flips: [Bool],
   other_flips: [Bool],
   limit: Size,
+  pin: Pin<Item>?,
 ) {
-  claim if blend(a, b, identity, flips, limit) returns one
-      and blend(a, b, identity, other_flips, limit) returns other {
+  claim if blend(a, b, identity, flips, limit, pin) returns one
+      and blend(a, b, identity, other_flips, limit, pin) returns other {
     one.items.size <= other.items.size
   }
 
-  laws.picks_come_from_their_rankings(a, b, identity, flips, limit)
-  if blend(a, b, identity, flips, limit) returns one
-      and blend(a, b, identity, other_flips, limit) returns other
+  rest_a = unpinned(a, in_force(pin, limit), identity)
+  rest_b = unpinned(b, in_force(pin, limit), identity)
+  laws.picks_come_from_their_rankings(rest_a, rest_b, identity, flips, turns_within(limit, pin))
+  if blend(a, b, identity, flips, limit, pin) returns one
+      and blend(a, b, identity, other_flips, limit, pin) returns other
       and other.items.size < limit {
     no_more_than(one.items, other.items, identity)
   }

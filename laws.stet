@@ -3,8 +3,8 @@
 
 import json
 import ./teamdraft {
-  Owner, Study, Tally, Trial, best_left, blend, drafted, fair_depth, has_items_left, is_among,
-  tally,
+  Owner, Pin, Study, Tally, Trial, best_left, blend, drafted, fair_depth, has_items_left, in_force,
+  is_among, is_pinned, laid_out, tally, unpinned,
 }
 
 pub spec fn mirrored(owner: Owner) -> Owner {
@@ -23,15 +23,16 @@ pub proof fn swapping_mirrors_the_owners<Item: Copy, Id: Key>(
   flips: [Bool],
   opposite: [Bool],
   limit: Size,
+  pin: Pin<Item>?,
 ) {
   require opposite == flips.map(flip => not flip)
 
-  claim if blend(a, b, identity, flips, limit) returns blended {
-    identical(blend(b, a, identity, opposite, limit).items, blended.items)
-      and blend(b, a, identity, opposite, limit).owners == blended.owners.map(mirrored)
+  claim if blend(a, b, identity, flips, limit, pin) returns blended {
+    identical(blend(b, a, identity, opposite, limit, pin).items, blended.items)
+      and blend(b, a, identity, opposite, limit, pin).owners == blended.owners.map(mirrored)
   }
 
-  drafts_mirror(a, b, identity, flips, opposite, limit)
+  layouts_mirror(a, b, identity, flips, opposite, limit, pin)
 }
 
 // So the same choices earn each ranking what the other had.
@@ -60,16 +61,20 @@ pub proof fn shared_opening_has_no_owner<Item: Copy, Id: Key>(
   size: Size,
   flips: [Bool],
   limit: Size,
+  pin: Pin<Item>?,
 ) {
-  require open_alike(a, b, identity, size)
+  spec rest_a = unpinned(a, in_force(pin, limit), identity)
+  spec rest_b = unpinned(b, in_force(pin, limit), identity)
 
-  claim if blend(a, b, identity, flips, limit) returns blended {
+  require open_alike(rest_a, rest_b, identity, size)
+
+  claim if blend(a, b, identity, flips, limit, pin) returns blended {
     every at, item in blended.items {
-      if is_among(item, a[..size], identity) { blended.owners[at] == :neither }
+      if is_among(item, rest_a[..size], identity) { blended.owners[at] == :neither }
     }
   }
 
-  opening_comes_first(a, b, identity, size, flips, limit)
+  opening_comes_first(rest_a, rest_b, identity, size, flips, turns_within(limit, pin))
 }
 
 pub spec fn may_own<Item, Id: Key>(
@@ -86,18 +91,28 @@ pub spec fn may_own<Item, Id: Key>(
   }
 }
 
+// Where the item at this position would be, if a pin hadn't moved it down.
+pub spec fn place_in_draft<Item>(at: Int, limit: Int, pin: Pin<Item>?) -> Int {
+  if in_force(pin, limit) is some(pinned) and pinned.position < at { at - 1 } else { at }
+}
+
 // An item that only one ranking offered is never credited to the other, or, above the fair depth,
-// to neither.
+// to neither, unless it's pinned.
 pub proof fn owners_offered_their_items<Item: Copy, Id: Key>(
   a: [Item],
   b: [Item],
   identity: pure fn(Item) -> Id,
   flips: [Bool],
   limit: Size,
+  pin: Pin<Item>?,
 ) {
-  claim if blend(a, b, identity, flips, limit) returns blended {
+  spec rest_a = unpinned(a, in_force(pin, limit), identity)
+  spec rest_b = unpinned(b, in_force(pin, limit), identity)
+
+  claim if blend(a, b, identity, flips, limit, pin) returns blended {
     every at, item in blended.items {
-      if at < fair_depth(a, b, identity) {
+      if not is_pinned(item, in_force(pin, limit), identity)
+          and place_in_draft(at, limit, pin) < fair_depth(rest_a, rest_b, identity) {
         may_own(blended.owners[at], item, a, b, identity)
       } else {
         blended.owners[at] == :neither
@@ -105,7 +120,7 @@ pub proof fn owners_offered_their_items<Item: Copy, Id: Key>(
     }
   }
 
-  picks_come_from_their_rankings(a, b, identity, flips, limit)
+  picks_come_from_their_rankings(rest_a, rest_b, identity, flips, turns_within(limit, pin))
 }
 
 // Wherever a batch is split, tallying the parts and merging them gives the tally of the whole.
@@ -133,7 +148,33 @@ pub proof fn studies_read_back(study: Study) {
 
 // The rest are steps toward those laws.
 
-pub proof fn drafts_mirror<Item, Id: Key>(
+pub spec fn turns_within<Item>(limit: Int, pin: Pin<Item>?) -> Int {
+  if in_force(pin, limit) is none { limit } else { limit - 1 }
+}
+
+pub proof fn layouts_mirror<Item, Id: Key>(
+  a: [Item],
+  b: [Item],
+  identity: fn(Item) -> Id,
+  flips: [Bool],
+  opposite: [Bool],
+  limit: Size,
+  pin: Pin<Item>?,
+) {
+  require opposite == flips.map(flip => not flip)
+
+  claim if laid_out(a, b, identity, flips, limit, pin) returns page {
+    laid_out(b, a, identity, opposite, limit, pin) returns swapped
+      and identical(swapped.items, page.items)
+      and swapped.owners == page.owners.map(mirrored)
+  }
+
+  rest_a = unpinned(a, in_force(pin, limit), identity)
+  rest_b = unpinned(b, in_force(pin, limit), identity)
+  drafts_mirror(rest_a, rest_b, identity, flips, opposite, turns_within(limit, pin))
+}
+
+proof fn drafts_mirror<Item, Id: Key>(
   a: [Item],
   b: [Item],
   identity: fn(Item) -> Id,

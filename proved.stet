@@ -6,7 +6,7 @@ import ./experiment
 import ./fairness
 import ./laws
 import ./study_laws
-import ./teamdraft { Blend, Pin, blend, laid_out }
+import ./teamdraft { Blend, Pin, blend, in_force, laid_out, unpinned }
 
 // Two items can have the same identity and still differ.
 pub data Hit { page: Int, url: Text, score: F64 }
@@ -23,7 +23,8 @@ pub fn blend_by_page(a: [Hit], b: [Hit], flips: [Bool], limit: Size, pin: Pin<Hi
     result.owners == laid_out(a, b, page_of, flips, limit, pin).owners
   }
 
-  proof cite_laws(a, b, page_of, flips, limit)  // This has the laws proved for these types.
+  // This has the laws proved for these types.
+  proof cite_laws(a, b, page_of, flips, limit, pin)
   blend(a, b, page_of, flips, limit, pin)
 }
 
@@ -32,7 +33,8 @@ pub fn blend_by_url(a: [Hit], b: [Hit], flips: [Bool], limit: Size, pin: Pin<Hit
     result.owners == laid_out(a, b, url_of, flips, limit, pin).owners
   }
 
-  proof cite_laws(a, b, url_of, flips, limit)  // This has the laws proved for these types.
+  // This has the laws proved for these types.
+  proof cite_laws(a, b, url_of, flips, limit, pin)
   blend(a, b, url_of, flips, limit, pin)
 }
 
@@ -47,7 +49,8 @@ pub fn blend_by_borrowed_url(
     result.owners == laid_out(a, b, borrowed_url_of, flips, limit, pin).owners
   }
 
-  proof cite_laws(a, b, borrowed_url_of, flips, limit)  // This has the laws proved for these types.
+  // This has the laws proved for these types.
+  proof cite_laws(a, b, borrowed_url_of, flips, limit, pin)
   blend(a, b, borrowed_url_of, flips, limit, pin)
 }
 
@@ -62,7 +65,8 @@ pub fn blend_by_page_and_url(
     result.owners == laid_out(a, b, page_and_url_of, flips, limit, pin).owners
   }
 
-  proof cite_laws(a, b, page_and_url_of, flips, limit)  // This has the laws proved for these types.
+  // This has the laws proved for these types.
+  proof cite_laws(a, b, page_and_url_of, flips, limit, pin)
   blend(a, b, page_and_url_of, flips, limit, pin)
 }
 
@@ -71,7 +75,8 @@ pub fn blend_pages(a: [Int], b: [Int], flips: [Bool], limit: Size, pin: Pin<Int>
     result.owners == laid_out(a, b, same_page, flips, limit, pin).owners
   }
 
-  proof cite_laws(a, b, same_page, flips, limit)  // This has the laws proved for these types.
+  // This has the laws proved for these types.
+  proof cite_laws(a, b, same_page, flips, limit, pin)
   blend(a, b, same_page, flips, limit, pin)
 }
 
@@ -86,7 +91,8 @@ pub fn blend_urls(
     result.owners == laid_out(a, b, same_url, flips, limit, pin).owners
   }
 
-  proof cite_laws(a, b, same_url, flips, limit)  // This has the laws proved for these types.
+  // This has the laws proved for these types.
+  proof cite_laws(a, b, same_url, flips, limit, pin)
   blend(a, b, same_url, flips, limit, pin)
 }
 
@@ -97,16 +103,19 @@ proof fn cite_laws<Item: Copy, Id: Key>(
   identity: pure fn(Item) -> Id,
   flips: [Bool],
   limit: Size,
+  pin: Pin<Item>?,
 ) {
+  rest_a = unpinned(a, in_force(pin, limit), identity)
+  rest_b = unpinned(b, in_force(pin, limit), identity)
   opposite = flips.map(flip => not flip)
-  fairness.opposite_flips_exchange_the_owners(a, b, identity, flips, opposite, limit)
-  if fairness.is_whole_opening(a, a, b, identity) {
-    fairness.opening_flip_only_picks_versions(a, b, identity, a, [true], [false], limit)
+  fairness.opposite_flips_exchange_the_owners(a, b, identity, flips, opposite, limit, pin)
+  if fairness.is_whole_opening(a, rest_a, rest_b, identity) {
+    fairness.opening_flip_only_picks_versions(a, b, identity, a, [true], [false], limit, pin)
   }
 
-  laws.swapping_mirrors_the_owners(a, b, identity, flips, opposite, limit)
-  laws.shared_opening_has_no_owner(a, b, identity, 0, flips, limit)
-  laws.owners_offered_their_items(a, b, identity, flips, limit)
+  laws.swapping_mirrors_the_owners(a, b, identity, flips, opposite, limit, pin)
+  laws.shared_opening_has_no_owner(a, b, identity, 0, flips, limit, pin)
+  laws.owners_offered_their_items(a, b, identity, flips, limit, pin)
   experiment.swapping_mirrors_the_tally<Item, Id>([], [], identity)
   experiment.openings_never_change_the_tally<Item, Id>([], [], [], identity)
   experiment.openings_alone_give_ties<Item, Id>([], [], identity)
