@@ -173,7 +173,7 @@ proof fn pickers_are_kept<Item, Id: Key>(
   if turns < more { pickers_are_kept(a, b, identity, flips, turns, more - 1) }
 }
 
-proof fn flips_never_shorten_the_list<Item: Copy, Id: Key>(
+pub proof fn flips_never_shorten_the_list<Item: Copy, Id: Key>(
   a: [Item],
   b: [Item],
   identity: pure fn(Item) -> Id,

@@ -5,8 +5,9 @@
 import ./experiment
 import ./fairness
 import ./laws
+import ./pinning
 import ./study_laws
-import ./teamdraft { Blend, Pin, blend, in_force, laid_out, unpinned }
+import ./teamdraft { Blend, Pin, Trial, blend, in_force, laid_out, unpinned }
 
 // Two items can have the same identity and still differ.
 pub data Hit { page: Int, url: Text, score: F64 }
@@ -116,6 +117,13 @@ proof fn cite_laws<Item: Copy, Id: Key>(
   laws.swapping_mirrors_the_owners(a, b, identity, flips, opposite, limit, pin)
   laws.shared_opening_has_no_owner(a, b, identity, 0, flips, limit, pin)
   laws.owners_offered_their_items(a, b, identity, flips, limit, pin)
+  if pin is some(pinned) {
+    trial = Trial { owners: [], chosen: [] }
+    pinning.flips_never_move_a_pin(a, b, identity, flips, opposite, limit, pinned)
+    pinning.choosing_a_pin_earns_nothing(a, b, identity, flips, limit, pinned, 0, trial, trial)
+    pinning.a_pin_past_the_limit_is_ignored(a, b, identity, flips, limit, pinned)
+  }
+
   experiment.swapping_mirrors_the_tally<Item, Id>([], [], identity)
   experiment.openings_never_change_the_tally<Item, Id>([], [], [], identity)
   experiment.openings_alone_give_ties<Item, Id>([], [], identity)

@@ -1,0 +1,71 @@
+// Shows that a pin can't sway a trial. Like laws.stet, this is only here for its proofs.
+
+import ./fairness
+import ./teamdraft { Pin, Trial, blend }
+
+// A pinned item is shown, and it's in the same place however the flips fall.
+pub proof fn flips_never_move_a_pin<Item: Copy, Id: Key>(
+  a: [Item],
+  b: [Item],
+  identity: pure fn(Item) -> Id,
+  flips: [Bool],
+  other_flips: [Bool],
+  limit: Size,
+  pin: Pin<Item>,
+) {
+  claim if pin.position < limit
+      and blend(a, b, identity, flips, limit, pin) returns one
+      and blend(a, b, identity, other_flips, limit, pin) returns other {
+    one.items.size == other.items.size
+      and (any item in one.items { identical(item, pin.item) })
+      and every at, item in one.items {
+        (identity(item) == identity(pin.item)) == (identity(other.items[at]) == identity(pin.item))
+      }
+  }
+
+  fairness.flips_never_shorten_the_list(a, b, identity, flips, other_flips, limit, pin)
+  fairness.flips_never_shorten_the_list(a, b, identity, other_flips, flips, limit, pin)
+}
+
+// Whatever else was chosen, choosing a pinned item too is valid, and changes neither side's credit.
+pub proof fn choosing_a_pin_earns_nothing<Item: Copy, Id: Key>(
+  a: [Item],
+  b: [Item],
+  identity: pure fn(Item) -> Id,
+  flips: [Bool],
+  limit: Size,
+  pin: Pin<Item>,
+  position: Int,
+  without: Trial,
+  along: Trial,
+) {
+  claim if pin.position < limit
+      and blend(a, b, identity, flips, limit, pin) returns page
+      and page.items.get(position) is some(item)
+      and identity(item) == identity(pin.item)
+      and without.owners == page.owners
+      and along.owners == page.owners
+      and along.chosen == without.chosen + [position]
+      and without.credit() returns credit {
+    along.credit() == credit
+  }
+}
+
+// A pin at or past the limit changes nothing, even if a ranking holds its item.
+pub proof fn a_pin_past_the_limit_is_ignored<Item: Copy, Id: Key>(
+  a: [Item],
+  b: [Item],
+  identity: pure fn(Item) -> Id,
+  flips: [Bool],
+  limit: Size,
+  pin: Pin<Item>,
+) {
+  claim if pin.position >= limit {
+    (blend(a, b, identity, flips, limit, pin) succeeds)
+      == (blend(a, b, identity, flips, limit) succeeds)
+  }
+
+  claim if pin.position >= limit and blend(a, b, identity, flips, limit) returns plain {
+    identical(blend(a, b, identity, flips, limit, pin), plain)
+  }
+}
