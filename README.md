@@ -55,8 +55,9 @@ The rankings are called `a` and `b`. **Wins and losses are `a`'s.**
 
 | Call | What it does |
 |-|-|
-| `blend(a, b, identity, flips, limit)` | Returns the `items` to show, and their `owners`: `:a`, `:b` or `:neither`. Fails with `OutOfFlips` if it needs more flips. `limit` is optional. |
-| `flips_needed(a.size, b.size, limit)` | Returns a number of flips that's always enough: the smallest of the two sizes and `limit / 2 + 1`, or 0 for a limit of 0. Spare ones are ignored. |
+| `blend(a, b, identity, flips, limit, pin)` | Returns the `items` to show, and their `owners`: `:a`, `:b` or `:neither`. Fails with `OutOfFlips` if it needs more flips. `limit` and `pin` are optional. |
+| `Pin { item, position }` | An item for `blend` to show at a fixed position, counted from 0. |
+| `flips_needed(a.size, b.size, limit)` | Returns a number of flips that's always enough, with a pin or without: the smallest of the two sizes and `limit / 2 + 1`, or 0 for a limit of 0. Spare ones are ignored. |
 | `Trial { owners, chosen }` | One showing of a list, with the positions that were chosen, counted from 0. |
 | `trial.credit()` | Counts the chosen items that each ranking owns. An item that's chosen twice counts once. Fails with `NoSuchPosition` if a position isn't in the list. |
 | `trial.outcome()` | Returns `:win`, `:loss` or `:tie`, by which ranking has more credit. Choosing nothing is a tie. |
@@ -71,6 +72,29 @@ The rankings are called `a` and `b`. **Wins and losses are `a`'s.**
 
 `Owner`, `Trial` and `Tally` can be written and read as JSON, so trials can be logged now and scored
 later. A trial looks like `{"owners":["neither","b","a"],"chosen":[2]}`.
+
+## Pinning an item
+To keep a promoted item at a fixed position, give `blend` a pin. Don't splice it into the list
+yourself, or later choices can be credited to the wrong ranking.
+
+```stet
+fn page_with_pick(candidate: [Hit], current: [Hit], editors_pick: Hit) -> Blend<Hit> {
+  flip_count = teamdraft.flips_needed(candidate.size, current.size, limit: 10)
+  flips = List.filled_by(flip_count, _ => Random.below(2) == 0)
+  pin = teamdraft.Pin { item: editors_pick, position: 2 }  // It's third on the page.
+  teamdraft.blend(candidate, current, hit => hit.url, flips, limit: 10, pin: pin)
+}
+```
+
+- The pinned item's owner is `:neither`, so choosing it is valid and earns nothing.
+- It takes no turn and no flip, doesn't end a shared opening, and doesn't count toward the fair depth.
+  Later items move down one, with their owners.
+- It counts toward the limit, so a full page has one drafted item fewer.
+- If the rankings run out before its position, it comes last.
+- If a ranking holds the same item, it's shown once, in the pin's version and place. The rest is
+  drafted as if neither ranking held it.
+- A pin whose position is at or past the limit is ignored. Its item is then like any other, so a ranking
+  that holds it may pick it and earn credit.
 
 ## The verdict
 Don't test a tally's wins against its losses, since a few heavy users can make either ranking look
@@ -147,12 +171,14 @@ The rankings may hold different versions of an item, such as with different snip
 of the opening is shown says nothing about who picks next, so passing over it favors neither.
 
 ## What's proved
-Of one blend ([drafting.stet](drafting.stet), [laws.stet](laws.stet), [fairness.stet](fairness.stet)):
+Of one blend, with a pin or without ([drafting.stet](drafting.stet), [laws.stet](laws.stet),
+[fairness.stet](fairness.stet)). With one, the turns, the opening and the fair depth are those of the
+rankings without the pinned item, and the pin's position isn't counted.
 - No item appears twice, and only the limit can keep an item out of the list.
 - Every item and owner is the one that the draft above calls for, and no ranking owns an item that it
   didn't offer.
 - Neither ranking owns a position below the fair depth. Above it, an item that only one ranking
-  offered is that ranking's.
+  offered is that ranking's, unless it's pinned.
 - At every point in the list where both rankings have items left, their pick counts differ by at
   most one, below the fair depth too.
 - Neither ranking owns an item of an opening that they share.
@@ -167,6 +193,13 @@ Of one blend ([drafting.stet](drafting.stet), [laws.stet](laws.stet), [fairness.
   the limit plus one.
 - `OutOfFlips` holds the number of flips that were given.
 
+Of a pin ([drafting.stet](drafting.stet), [pinning.stet](pinning.stet)):
+- The pinned item is at its position, or last in a shorter list. Any two sets of flips that are enough
+  put it in the same place.
+- Neither ranking owns it. Choosing it is valid, and changes neither ranking's credit.
+- The other items and owners are those of the draft without that item, at a limit that's one less.
+- A pin at or past the limit gives the same blend as no pin.
+
 Of scoring ([scoring.stet](scoring.stet), [laws.stet](laws.stet)):
 - A ranking's credit is the number of its items that were chosen, and the one with more wins.
 - `tally`, `add` and `merge` count each trial once. They fail exactly when a trial has a position
@@ -176,7 +209,7 @@ Of scoring ([scoring.stet](scoring.stet), [laws.stet](laws.stet)):
   trial that has one.
 - Owners, trials and tallies that are written as JSON read back unchanged.
 
-Of any number of trials, from the rankings and the chosen positions through to the tally
+Of any number of trials, from the rankings, any pins and the chosen positions through to the tally
 ([experiment.stet](experiment.stet)):
 - Swapping the rankings and inverting the flips exchanges the wins and the losses, and keeps the ties.
 - Choosing more or fewer items of a shared opening never changes the tally. If people choose nothing
@@ -221,7 +254,7 @@ These are only tested:
   some rankings of those sizes use.
 - That wins and losses come out level over every way that the flips can fall, when people choose by
   position alone or pass over a poor version of the opening. What's proved is about the owners.
-- The example at the top of this page, in a new project.
+- This page's two examples, in a new project.
 
-That a limit, a size or a count that you supply is between 0 and 2^56 is checked in your own code, at
-run time if the compiler can't prove it.
+That a limit, a size, a count or a pin's position that you supply is between 0 and 2^56 is checked in
+your own code, at run time if the compiler can't prove it.

@@ -1,5 +1,5 @@
 #!/bin/sh
-# Adds the package to an empty project, and checks that README.md's example runs and is fair.
+# Adds the package to an empty project, and checks that README.md's examples run and are fair.
 set -eu
 
 package=$PWD
@@ -14,15 +14,15 @@ case $report in
   *"unproved guard"*) echo "$report"; exit 1 ;;
 esac
 
-# Prints README.md's first block in this language.
-readme_block() {
-  awk -v language="$1" '$0 == "```" language { inside = 1; next } /^```$/ && inside { exit } inside' "$package/README.md"
+# Prints README.md's blocks in this language.
+readme_blocks() {
+  awk -v language="$1" '$0 == "```" language { inside = 1; next } /^```$/ { inside = 0 } inside' "$package/README.md"
 }
 
-readme_block stet > src/main.stet
-readme_block json > src/study.json
+readme_blocks stet > src/main.stet
+readme_blocks json > src/study.json
 printed=$(stet run src/main.stet)
-[ "$printed" = "$(readme_block text)" ] || { echo "The example printed: $printed"; exit 1; }
+[ "$printed" = "$(readme_blocks text)" ] || { echo "The example printed: $printed"; exit 1; }
 
 cat > src/main.tests <<'END'
 import json
@@ -44,6 +44,16 @@ test "a page is full, and opposite flips exchange its owners" (pages_a: [Page], 
   expect heads.map(owner => owner == :a) == tails.map(owner => owner == :b)
   expect heads.map(owner => owner == :b) == tails.map(owner => owner == :a)
   expect heads.size == min(10, Set.of(pages_a + pages_b).size)
+}
+
+test "an editor's pick is third, or else last, and has no owner" (pages_a: [Page], pages_b: [Page]) {
+  a = pages_a.map(page => Hit { url: "/{page}" })
+  b = pages_b.map(page => Hit { url: "/{page}" })
+  shown = with Random = StuckCoin { side: each(0, 1) } { page_with_pick(a, b, Hit { url: "/0" }) }
+  expect shown.items.size == min(10, Set.of(pages_a + pages_b + [0]).size)
+
+  position = min(2, shown.items.size - 1)
+  expect shown.items[position].url == "/0" and shown.owners[position] == :neither
 }
 
 const logged: [u8] = embed "study.json"

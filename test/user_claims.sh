@@ -12,7 +12,7 @@ stet add "$package" search/teamdraft
 
 for item in Int Text; do
   cat > src/main.stet <<END
-import search/teamdraft { Blend, blend, drafted }
+import search/teamdraft { Blend, Pin, blend, drafted }
 
 pub fn itself(item: $item) -> $item { item }
 
@@ -20,6 +20,12 @@ pub fn page(a: [$item], b: [$item], flips: [Bool], limit: Size) -> Blend<$item> 
   claim if succeeds { result.owners == drafted(a, b, itself, flips, limit).owners }
 
   blend(a, b, itself, flips, limit)
+}
+
+pub fn promoted(a: [$item], b: [$item], flips: [Bool], item: $item) -> Blend<$item> {
+  claim if succeeds { result.items.first() == item and result.owners.first() == :neither }
+
+  blend(a, b, itself, flips, 10, Pin { item, position: 0 })
 }
 
 fn main() {}
