@@ -174,7 +174,7 @@ pub proof fn layouts_mirror<Item, Id: Key>(
   drafts_mirror(rest_a, rest_b, identity, flips, opposite, turns_within(limit, pin))
 }
 
-proof fn drafts_mirror<Item, Id: Key>(
+pub proof fn drafts_mirror<Item, Id: Key>(
   a: [Item],
   b: [Item],
   identity: fn(Item) -> Id,
