@@ -172,8 +172,7 @@ of the opening is shown says nothing about who picks next, so passing over it fa
 
 ## What's proved
 Of one blend, with a pin or without ([drafting.stet](drafting.stet), [laws.stet](laws.stet),
-[fairness.stet](fairness.stet)). With one, the turns, the opening and the fair depth are those of the
-rankings without the pinned item, and the pin's position isn't counted.
+[fairness.stet](fairness.stet)):
 - No item appears twice, and only the limit can keep an item out of the list.
 - Every item and owner is the one that the draft above calls for, and no ranking owns an item that it
   didn't offer.
@@ -188,17 +187,18 @@ rankings without the pinned item, and the pin's position isn't counted.
   one ranking owned to the other. So with fair coins, no position favors either.
 - The opening's flip shows `a`'s versions of it or `b`'s. Changing only that flip changes no owner,
   no order and no later item.
-- A blend ends, and fails only if the draft needs a flip that it wasn't given. It doesn't if it has as
-  many as `flips_needed` says. That's never more than the shorter ranking's size, the limit, or half
+- A blend ends, and fails only if the draft needs a flip that it wasn't given.
+- `flips_needed` is always enough. It's never more than the shorter ranking's size, the limit, or half
   the limit plus one.
 - `OutOfFlips` holds the number of flips that were given.
 
 Of a pin ([drafting.stet](drafting.stet), [pinning.stet](pinning.stet)):
-- The pinned item is at its position, or last in a shorter list. Any two sets of flips that are enough
-  put it in the same place.
+- The pinned item is at its position, or last in a shorter list, however the flips fall.
 - Neither ranking owns it. Choosing it is valid, and changes neither ranking's credit.
-- The other items and owners are those of the draft without that item, at a limit that's one less.
-- A pin at or past the limit gives the same blend as no pin.
+- The rest of the list is drafted as if neither ranking held that item, at a limit that's one less.
+  The rules above about picks, the opening and the fair depth apply to that part of the list.
+- **A pin at or past the limit pins nothing.** It gives the same blend as no pin, so its item can move
+  with the flips and earn credit if a ranking holds it.
 
 Of scoring ([scoring.stet](scoring.stet), [laws.stet](laws.stet)):
 - A ranking's credit is the number of its items that were chosen, and the one with more wins.
@@ -234,9 +234,13 @@ Of studies, however they're built by recording and merging ([study.stet](study.s
 The package's own code never panics, though it can run out of memory.
 
 ### Where the proofs stop
-`blend` is generic, so all that's proved about it is checked for the items in
-[proved.stet](proved.stet): plain Ints, plain Texts, and one record whose identity is an Int, a Text,
-a borrowed Str or a pair of its fields.
+The rules about blends and pins are proved only for the item types in [proved.stet](proved.stet):
+plain Ints, plain Texts, and one sample record whose identity is an Int, a Text, a borrowed Str or a
+pair of its fields.
+
+A trial is counted once each time that you pass it in. **If you record a trial twice, or merge the same
+tally or study twice, it counts twice,** which can change the verdict.
+
 Nothing checks that your flips are fair, or that you log each list's owners with the right choices.
 Nor does anything check that each name is one person, or that you look at the verdict only once.
 
@@ -250,8 +254,8 @@ These are only tested:
   is refused.
 - The failures' messages, and the verdict's line.
 - That a study of ten million trials is quick.
-- That a short list reads little of long rankings, and that `flips_needed` asks for no more than
-  some rankings of those sizes use.
+- That a short list reads little of long rankings.
+- That no smaller number than `flips_needed` would always be enough.
 - That wins and losses come out level over every way that the flips can fall, when people choose by
   position alone or pass over a poor version of the opening. What's proved is about the owners.
 - This page's two examples, in a new project.
