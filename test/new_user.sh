@@ -1,5 +1,5 @@
 #!/bin/sh
-# Adds the package to an empty project, and checks that README.md's examples run and are fair.
+# Adds the package to an empty project, and checks that README.md's examples do what it says.
 set -eu
 
 package=$PWD
@@ -21,6 +21,7 @@ readme_blocks() {
 
 readme_blocks stet > src/main.stet
 readme_blocks json > src/study.json
+cp "$package/README.md" src/guide.md
 printed=$(stet run src/main.stet)
 [ "$printed" = "$(readme_blocks text)" ] || { echo "The example printed: $printed"; exit 1; }
 
@@ -60,6 +61,23 @@ const logged: [u8] = embed "study.json"
 
 test "the study that's shown as JSON can be read" {
   expect json.decode<Study>(logged).tally == teamdraft.Tally { wins: 2, losses: 1, ties: 3 }
+}
+
+const guide: [u8] = embed "guide.md"
+
+test "README shows the votes by which the ranking that places the wanted item lower wins" {
+  (a, b) = ("A B C D E F G H I J", "E A F B D C G H I J")
+  var study = Study.new()
+  for bits in 0..64 {
+    flips = List.filled_by(6, at => ((bits >> at) & 1) == 1)
+    shown = teamdraft.blend(a.words().list(), b.words().list(), item => item, flips, limit: 10)
+    position = shown.items.find("D") else panic("all ten items fit")
+    study.record("{bits}", Trial { owners: shown.owners, chosen: [position] })
+  }
+
+  verdict = study.verdict(risk: 0.05)
+  expect guide.contains("| `a` | `{a}` | fourth | {verdict.votes_for_a} |")
+  expect guide.contains("| `b` | `{b}` | fifth | {verdict.votes_for_b} |")
 }
 END
 stet test

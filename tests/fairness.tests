@@ -78,3 +78,12 @@ test "a ranking doesn't win because people pass over its version of the opening"
 
   expect total == Tally { wins: 2, losses: 2, ties: 4 }
 }
+
+// This is where that fairness ends. It follows from the spec's draft, and README warns of it.
+test "the ranking that places an item lower can own it however the flips fall" {
+  for flips in all_flips(6) {
+    shown = blend("ABCDEFGHIJ".bytes, "EAFBDCGHIJ".bytes, letter => letter, flips, 10)
+    position = shown.items.find('D') else panic("all ten items fit")
+    expect shown.owners[position] == :b
+  }
+}
