@@ -63,6 +63,32 @@ test "wherever the rankings hold a pinned item, no flips move it or give it an o
   }
 }
 
+// With few pages, generated rankings often overlap and repeat themselves. Four flips are enough.
+type Page = Int where 0 <= it <= 6
+type Place = Int where 0 <= it <= 8
+
+test "choosing any positions, whatever they hold, favors neither of any two rankings" (
+  opening: [Page],
+  rest_a: [Page],
+  rest_b: [Page],
+  page_size: Place?,
+  promoted: (Page, Place)?,
+  habit: [Place],
+) {
+  (a, b) = ((opening + rest_a).map(page => Int(page)), (opening + rest_b).map(page => Int(page)))
+  limit: Size = page_size else Size.largest()
+  pin = promoted.map(((item, position)) => Pin<Int> { item, position })
+
+  var total = Tally.new()
+  for flips in all_flips(4) {
+    owners = blend(a, b, page => page, flips, limit, pin).owners
+    chosen = habit.map(place => Int(place)).filter(position => position < owners.size)
+    total.add(Trial { owners, chosen })
+  }
+
+  expect total.wins == total.losses
+}
+
 data Hit { url: Text, has_poor_snippet: Bool = false }
 
 test "a ranking doesn't win because people pass over its version of the opening" {
