@@ -20,6 +20,7 @@ fn page_for(candidate: [Hit], current: [Hit]) -> Blend<Hit> {
 }
 
 fn main() {
+  // This is just one query's lists. A real study should cover many different queries.
   candidate = [Hit { url: "/tea" }, Hit { url: "/green" }, Hit { url: "/pots" }]
   current = [Hit { url: "/tea" }, Hit { url: "/towels" }, Hit { url: "/green" }]
 
@@ -104,7 +105,8 @@ better. A study puts each visitor in one of four kinds, and only the first two v
 - **Silent:** none of their trials earned either ranking any credit.
 - **Undecided:** all the others.
 
-`risk` is the chance of a false winner that you accept.
+`risk` is the chance that you accept of a winner by luck alone. It doesn't cover a pair of lists on which
+[the draft itself favors one ranking](#whats-fair-and-what-isnt).
 
 | Field | What it holds |
 |-|-|
@@ -159,16 +161,31 @@ Items are the same if `identity` gives equal values for them. It may return anyt
 Set's key. Neither ranking is read past its first `limit` distinct items, so a short list from long
 rankings is cheap.
 
-## Keeping a trial fair
-With fair coins, any `limit`, or none, gives a fair trial. Without the fair depth, the ranking that
-outlasts the other would own more of the list, and win even if people chose at random.
+## What's fair, and what isn't
+With fair coins and any `limit`, or none, **choosing by position alone favors neither ranking.** That's
+all the fairness that the draft promises.
 
+**When people choose by content, the ranking that places the wanted item lower can win every trial.**
+Here the limit is 10, there's one visitor for each of the 64 ways that six flips can fall, and each
+chooses `D` alone:
+
+| Ranking | Its items | It places `D` | Its votes |
+|-|-|-|-|
+| `a` | `A B C D E F G H I J` | fourth | 0 |
+| `b` | `E A F B D C G H I J` | fifth | 64 |
+
+`b` passes over `A` and `B`, which `a` has already shown, so it reaches `D` first however the flips fall.
+More visitors on the same two lists don't cure that, and only make the wrong verdict look surer. **So a
+study should cover many different queries,** and not let one pair of lists decide it.
+
+The fair depth keeps a ranking from winning just by outlasting the other, and owning more of the list.
 **The price is that a ranking isn't marked down for returning fewer items.** One that returns 3 is
 compared with one that returns 10 on the top 3 positions alone, and one that returns nothing always
 ties. If that matters to you, measure it separately.
 
 The rankings may hold different versions of an item, such as with different snippets. Whose version
-of the opening is shown says nothing about who picks next, so passing over it favors neither.
+of the opening is shown says nothing about who picks next, so passing over it, and then choosing by
+position, favors neither.
 
 ## What's proved
 Of one blend, with a pin or without ([drafting.stet](drafting.stet), [laws.stet](laws.stet),
@@ -258,7 +275,7 @@ These are only tested:
 - That no smaller number than `flips_needed` would always be enough.
 - That wins and losses come out level over every way that the flips can fall, when people choose by
   position alone or pass over a poor version of the opening. What's proved is about the owners.
-- This page's two examples, in a new project.
+- This page's examples, in a new project.
 
 That a limit, a size, a count or a pin's position that you supply is between 0 and 2^56 is checked in
 your own code, at run time if the compiler can't prove it.

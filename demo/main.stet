@@ -1,4 +1,5 @@
-// Tries a new ranking (`a`) against the current one (`b`), with simulated visitors.
+// Tries a new ranking (`a`) against the current one (`b`), with simulated visitors. They all make
+// the same query, to keep this short. A real study should cover many different ones.
 
 import random
 import teamdraft { Blend, Study, Trial }
