@@ -79,6 +79,31 @@ test "README shows the votes by which the ranking that places the wanted item lo
   expect guide.contains("| `a` | `{a}` | fourth | {verdict.votes_for_a} |")
   expect guide.contains("| `b` | `{b}` | fifth | {verdict.votes_for_b} |")
 }
+
+const win = Trial { owners: [:a, :b], chosen: [0] }
+const loss = Trial { owners: [:a, :b], chosen: [1] }
+
+test "totaling the days again keeps the verdict, and merging one of them again reverses it" {
+  var monday = Study.new(), tuesday = Study.new()
+  for visitor in 0..6 {
+    for _ in 0..3 { monday.record("{visitor}", win) }
+    for _ in 0..2 { tuesday.record("{visitor}", loss) }
+  }
+
+  var days = Map<Text, Study>()
+  days["Monday"] = monday
+  for _ in 0..3 {
+    days["Tuesday"] = tuesday
+    verdict = total_of(days).verdict(risk: 0.05)
+    expect verdict.winner == :a and verdict.p_value == 0.03125
+    expect (verdict.votes_for_a, verdict.votes_for_b) == (6, 0)
+  }
+
+  var total = total_of(days)
+  total.merge(tuesday)
+  reversed = total.verdict(risk: 0.05)
+  expect reversed.winner == :b and (reversed.votes_for_a, reversed.votes_for_b) == (0, 6)
+}
 END
 stet test
 
