@@ -104,6 +104,27 @@ test "totaling the days again keeps the verdict, and merging one of them again r
   reversed = total.verdict(risk: 0.05)
   expect reversed.winner == :b and (reversed.votes_for_a, reversed.votes_for_b) == (0, 6)
 }
+
+type Day = monday | tuesday | wednesday
+type Visitor = ann | bo | cy
+data Visit { day: Day, visitor: Visitor, is_win: Bool }
+
+fn study_of(visits: [Visit]) -> Study {
+  var study = Study.new()
+  for visit in visits { study.record(visit.visitor.name, if visit.is_win { win } else { loss }) }
+  study
+}
+
+test "a total counts each trial once, however often and in whatever order the days are saved" (
+  visits: [Visit],
+  saves: [Day],
+) {
+  var days = Map<Text, Study>()
+  for at, day in saves {
+    days[day.name] = study_of(visits.filter(visit => visit.day == day))
+    expect total_of(days) == study_of(visits.filter(visit => saves[..at + 1].has(visit.day)))
+  }
+}
 END
 stet test
 
