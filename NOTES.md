@@ -33,7 +33,7 @@
     wins than losses, for `b` with more losses than wins, silent if no trial of theirs earned any
     credit, and otherwise undecided. Any text is a name, and names match exactly.
 14. The same trials give the same tally, counts and verdict, in any order, and however they're split
-    among studies and merged.
+    among studies and merged. Every `record`, `add` and `merge` counts, even if it's a retry.
 15. Mirroring every trial's owners exchanges the two sides' votes and the winner, and keeps the
     p-value.
 16. A study's wins, losses and ties never pass 2^56, and its size grows only with its visitors.

@@ -64,15 +64,34 @@ The rankings are called `a` and `b`. **Wins and losses are `a`'s.**
 | `trial.outcome()` | Returns `:win`, `:loss` or `:tie`, by which ranking has more credit. Choosing nothing is a tie. |
 | `tally(trials)` | Returns a `Tally` of `wins`, `losses` and `ties`. Fails with `BadTrial`, which says which trial had a bad position. |
 | `Tally.new()`, `add(trial)` | Count trials as they come. `add` fails with `NoSuchPosition`, or with `TallyFull` as `merge` does. |
-| `merge(other)` | Adds another tally's counts. Fails with `TallyFull`, and changes nothing, if a count would pass 2^56. |
-| `Study.new()`, `study.record(visitor, trial)` | Count trials by visitor. Any text is a name, even the empty one, and names match exactly. `record` fails as `add` does, and then changes nothing and adds no visitor. |
-| `study.merge(other)` | Adds a study from another server or day. A visitor who's in both is one visitor. Fails with `TallyFull`, and changes nothing, as a tally's `merge` does. |
+| `merge(other)` | Adds another tally's counts, even if they were merged before. Fails with `TallyFull`, and changes nothing, if a count would pass 2^56. |
+| `Study.new()`, `study.record(visitor, trial)` | Count trials by visitor. **A trial that's recorded twice counts twice.** Any text is a name, even the empty one, and names match exactly. `record` fails as `add` does, and then changes nothing and adds no visitor. |
+| `study.merge(other)` | Adds a study from another server or day. A visitor who's in both is one visitor. **A study that's merged twice counts twice,** so [total the days as below](#totaling-days-safely). Fails with `TallyFull`, and changes nothing, as a tally's `merge` does. |
 | `study.tally` | The `Tally` of all the study's trials. |
 | `study.visitors()` | Counts the visitors who are `for_a`, `for_b`, `undecided` and `silent`. |
 | `study.verdict(risk)` | Returns a `Verdict`, which prints as one line. Fails with `BadRisk` unless `risk` is from 0.000000001 to 0.5. |
 
 `Owner`, `Trial` and `Tally` can be written and read as JSON, so trials can be logged now and scored
 later. A trial looks like `{"owners":["neither","b","a"],"chosen":[2]}`.
+
+## Totaling days safely
+**Every `record`, `add` and `merge` counts, even if it's a retry.** A study can't tell a retry from another
+day with the same counts. Say that six visitors each win three trials on Monday and lose two on Tuesday.
+Merge Tuesday into Monday, and `a` wins by 6 votes to 0. Run that merge again, and `b` wins by 6 to 0.
+
+So don't merge into a running total. Keep each day's study, and merge each once into a new, empty one:
+
+```stet
+fn total_of(days: Map<Text, Study>) -> Study {
+  var total = Study.new()
+  for _, day in days { total.merge(day) }
+  total
+}
+```
+
+That changes no day's study, so it gives the same total however often it's run. Keep each study under
+its date, as in `days[date] = study`, so that saving a day again replaces it. Likewise, if recording a
+day's trials has to be run again, start that day from `Study.new()`.
 
 ## Pinning an item
 To keep a promoted item at a fixed position, give `blend` a pin. Don't splice it into the list
@@ -255,8 +274,7 @@ The rules about blends and pins are proved only for the item types in [proved.st
 plain Ints, plain Texts, and one sample record whose identity is an Int, a Text, a borrowed Str or a
 pair of its fields.
 
-A trial is counted once each time that you pass it in. **If you record a trial twice, or merge the same
-tally or study twice, it counts twice,** which can change the verdict.
+A trial is counted once each time that you pass it in, so [a retry counts again](#totaling-days-safely).
 
 Nothing checks that your flips are fair, or that you log each list's owners with the right choices.
 Nor does anything check that each name is one person, or that you look at the verdict only once.

@@ -74,6 +74,9 @@ pub fn Study.record(edit self, visitor: Str, trial: Trial) fails NoSuchPosition 
 
 // Adds the trials of a study from another server or another day. A visitor who's in both is one
 // visitor. A merge that's refused changes nothing.
+//
+// A study that's merged twice counts twice, which can reverse the verdict. To total days in a way
+// that's safe to retry, keep each day's study, and merge each once into a new, empty one.
 pub fn Study.merge(edit self, other: Study) fails TallyFull {
   claim succeeds
     == (old @tally).has_room_for(other.tally.wins, other.tally.losses, other.tally.ties)
