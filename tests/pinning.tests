@@ -47,6 +47,26 @@ test "a pin counts toward the limit, and one at or past the limit is ignored" {
   expect pinned_at(10, limit: 10, a: "A", b: "X") == "AX a-"
 }
 
+const largest: Size = 1 << 56
+
+test "with no limit, or one of 2^56, a pin at the largest position comes last and earns nothing" {
+  (a, b, flips, expected) = each(
+    ("ABCD", "WXYZ", usual_flips, "AWXBCYDZP abba-----"),
+    ("PBCD", "WXYZ", List.filled(4, true), "BWCXDYZP aba-----"),
+    ("PBCD", "WXYZ", List.filled(4, false), "WBXCYDZP bab-----"),
+    ("", "", List<Bool>(), "P -"),
+  )
+  pin = Pin<u8> { item: 'P', position: largest }
+  shown = blend(a.bytes, b.bytes, letter => letter, flips, pin: pin)
+  expect spelling(shown) == expected
+  expect blend(a.bytes, b.bytes, letter => letter, flips, largest, pin) == shown
+  expect Trial { owners: shown.owners, chosen: [shown.items.size - 1] }.outcome() == :tie
+}
+
+test "any smaller limit ignores a pin at the largest position" {
+  expect pinned_at(largest, limit: each(10, largest - 1)) == "AWXBCYDZ abba----"
+}
+
 test "no flip is needed for an item that no longer fits" {
   expect pinned_at(0, limit: 3, flips: [true]) == "PAW -ab"
   expect pinned_at(0, limit: 4, flips: [true]) fails OutOfFlips { given: 1 }
@@ -82,10 +102,12 @@ test "a ranking's copy of the pinned item doesn't add to the fair depth" {
 test "a ranking's copy of the pinned item doesn't end a shared opening, or make one" {
   expect pinned_at(0, a: "SPTA", b: "STX") == "PSTXA ---b-"
   expect pinned_at(0, a: "PA", b: "PX", flips: [true]) == "PAX -a-"
+  expect pinned_at(0, a: "PAB", b: "ABP") == "PAB ---"
 }
 
 test "an ignored pin leaves its item to the rankings" {
   expect pinned_at(4, limit: 4, a: "PBCD") == "PWXB abba"
+  expect pinned_at(4, limit: 4, a: "PBCD", flips: [true; 4]) == "PWBX abab"
 }
 
 test "a pinned item is matched by identity, and the pin's version is shown" {
