@@ -51,6 +51,28 @@ pub proof fn choosing_a_pin_earns_nothing<Item: Copy, Id: Key>(
   }
 }
 
+// Someone who sets no limit never loses a pin, whatever its position. Its item is shown once, in
+// the same place however the flips fall, and has no owner.
+pub proof fn with_no_limit_a_pin_always_holds<Item: Copy, Id: Key>(
+  a: [Item],
+  b: [Item],
+  identity: pure fn(Item) -> Id,
+  flips: [Bool],
+  other_flips: [Bool],
+  pin: Pin<Item>,
+) {
+  claim if blend(a, b, identity, flips, pin: pin) returns one
+      and blend(a, b, identity, other_flips, pin: pin) returns other {
+    place = min(pin.position, one.items.size - 1)
+    identical(one.items.get(place), some(pin.item))
+      and identical(other.items.get(place), some(pin.item))
+      and one.owners.get(place) == :neither
+      and every at, item in one.items { at == place or identity(item) != identity(pin.item) }
+  }
+
+  flips_never_move_a_pin(a, b, identity, flips, other_flips, Size.largest(), pin)
+}
+
 // A pin at or past the limit changes nothing, even if a ranking holds its item.
 pub proof fn a_pin_past_the_limit_is_ignored<Item: Copy, Id: Key>(
   a: [Item],

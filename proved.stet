@@ -121,6 +121,7 @@ proof fn cite_laws<Item: Copy, Id: Key>(
     trial = Trial { owners: [], chosen: [] }
     pinning.flips_never_move_a_pin(a, b, identity, flips, opposite, limit, pinned)
     pinning.choosing_a_pin_earns_nothing(a, b, identity, flips, limit, pinned, 0, trial, trial)
+    pinning.with_no_limit_a_pin_always_holds(a, b, identity, flips, opposite, pinned)
     pinning.a_pin_past_the_limit_is_ignored(a, b, identity, flips, limit, pinned)
   }
 

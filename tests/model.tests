@@ -70,7 +70,8 @@ fn model_blend(a: [Hit], b: [Hit], flips: [Bool], limit: Size) -> Blend<Hit> {
 // The rankings lose the pinned page and draft one item fewer, and the pin goes in among those.
 fn model_page(a: [Hit], b: [Hit], flips: [Bool], limit: Size, pin: Pin<Hit>?) -> Blend<Hit> {
   pinned = pin else return model_blend(a, b, flips, limit)
-  if pinned.position >= limit { return model_blend(a, b, flips, limit) }
+  has_limit = limit < 1 << 56
+  if has_limit and pinned.position >= limit { return model_blend(a, b, flips, limit) }
 
   rest = model_blend(
     a.filter(hit => hit.page != pinned.item.page),
@@ -137,6 +138,17 @@ test "a blend with a pin matches the model" (
 ) {
   a = opening.map(page => Hit { page, version: 1 }) + rest_a
   b = opening.map(page => Hit { page, version: 2 }) + rest_b
+  flips = low_bits(bits, flips_needed(a.size, b.size, limit))
+  expect_to_match_model(a, b, flips, limit, Pin { item, position })
+}
+
+test "a blend whose limit and pin are at or near 2^56 matches the model" (
+  a: [Hit],
+  b: [Hit],
+  bits: u8,
+  item: Hit,
+) {
+  (limit, position) = (Size.largest() - each(0..3), Size.largest() - each(0..3))
   flips = low_bits(bits, flips_needed(a.size, b.size, limit))
   expect_to_match_model(a, b, flips, limit, Pin { item, position })
 }
