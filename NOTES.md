@@ -1,11 +1,7 @@
 # Notes
 
 ## Open questions
-- **What if a ranking also holds the pinned item?** The ticket doesn't say. It's drafted as if neither
-  ranking held it (rule 21), since it may not appear twice, earn credit or move with the flips. So a
-  ranking gains nothing by placing that item well.
-- **Is an ignored pin's item still "pinned"?** It's taken not to be, since the ticket has that blend
-  be as it would without a pin (rule 23). So a ranking that holds the item may pick it and earn credit.
+None.
 
 ## Rules that must always hold
 1. No item appears twice.
@@ -48,7 +44,9 @@
     11 are about those rankings. The pin takes no turn and no flip, and doesn't end a shared opening.
 22. The pin counts toward the limit. No flip is needed for an item that no longer fits, and
     `flips_needed` is enough with a pin too.
-23. A pin at or past the limit is ignored, and the blend is as it would be without one.
+23. With no limit, no pin is ever ignored, and a limit of 2^56 is the same as no limit. With any smaller
+    limit, a pin at or past it is ignored. The blend is then as it would be without one, so the pin's
+    item may earn credit.
 
 ## Other rules
 - An item that a ranking repeats counts at its first place. The repeat costs no turn, and doesn't end

@@ -113,7 +113,9 @@ fn page_with_pick(candidate: [Hit], current: [Hit], editors_pick: Hit) -> Blend<
 - If the rankings run out before its position, it comes last.
 - If a ranking holds the same item, it's shown once, in the pin's version and place. The rest is
   drafted as if neither ranking held it.
-- A pin whose position is at or past the limit is ignored. Its item is then like any other, so a ranking
+- With no limit, no pin is ever ignored, so one at the largest position, 2^56, comes last. A limit of
+  2^56, which is `Size.largest()`, is the same as no limit.
+- With any smaller limit, a pin at or past it is ignored. Its item is then like any other, so a ranking
   that holds it may pick it and earn credit.
 
 ## The verdict
@@ -233,8 +235,9 @@ Of a pin ([drafting.stet](drafting.stet), [pinning.stet](pinning.stet)):
 - Neither ranking owns it. Choosing it is valid, and changes neither ranking's credit.
 - The rest of the list is drafted as if neither ranking held that item, at a limit that's one less.
   The rules above about picks, the opening and the fair depth apply to that part of the list.
-- **A pin at or past the limit pins nothing.** It gives the same blend as no pin, so its item can move
-  with the flips and earn credit if a ranking holds it.
+- With no limit, or one of 2^56, all of that holds for a pin at any position.
+- **With a smaller limit, a pin at or past it pins nothing.** It gives the same blend as no pin, so its
+  item can move with the flips and earn credit if a ranking holds it.
 
 Of scoring ([scoring.stet](scoring.stet), [laws.stet](laws.stet)):
 - A ranking's credit is the number of its items that were chosen, and the one with more wins.

@@ -148,9 +148,13 @@ pub spec fn laid_out<Item, Id: Key>(
   }
 }
 
-// The pin, unless it's ignored.
+// The pin, unless it's ignored. The largest limit means no limit, and ignores none.
 pub spec fn in_force<Item>(pin: Pin<Item>?, limit: Int) -> Pin<Item>? {
-  if pin is some(pinned) and pinned.position < limit { pin } else { none }
+  if pin is some(pinned) and (limit == Size.largest() or pinned.position < limit) {
+    pin
+  } else {
+    none
+  }
 }
 
 pub spec fn is_pinned<Item, Id: Key>(

@@ -47,7 +47,7 @@ pub fn flips_needed(a_size: Size, b_size: Size, limit: Size = Size.largest()) ->
 //
 // A `pin` puts its item at its position, or last if the rankings run out first, and neither owns
 // it. The other positions are drafted as if neither ranking held that item. A pin whose position is
-// at or past the limit is ignored.
+// at or past the limit is ignored. With no limit, which is the same as one of 2^56, no pin is.
 //
 // The list stops at `limit` items, counting a pinned one, and neither ranking is read past that
 // many distinct items.
@@ -93,14 +93,14 @@ pub fn blend<Item: Copy, Id: Key>(
   }
 
   // A pinned item is at its position, or last in a shorter list, and has no owner.
-  claim if succeeds and pin is some(pinned) and pinned.position < limit {
+  claim if succeeds and in_force(pin, limit) is some(pinned) {
     identical(result.items.get(min(pinned.position, result.items.size - 1)), some(pinned.item))
       and every at, item in result.items {
         if identity(item) == identity(pinned.item) { result.owners[at] == :neither }
       }
   }
 
-  if pin is some(pinned) and pinned.position < limit {
+  if pin is some(pinned) and (pinned.position < limit or limit == Size.largest()) {
     var page = draft(a, b, identity, flips, limit - 1, pin)
     position = min(pinned.position, page.items.size)
     proof pin_keeps_the_balance(

@@ -13,7 +13,7 @@ pub proof fn flips_never_move_a_pin<Item: Copy, Id: Key>(
   limit: Size,
   pin: Pin<Item>,
 ) {
-  claim if pin.position < limit
+  claim if (pin.position < limit or limit == Size.largest())
       and blend(a, b, identity, flips, limit, pin) returns one
       and blend(a, b, identity, other_flips, limit, pin) returns other {
     one.items.size == other.items.size
@@ -39,7 +39,7 @@ pub proof fn choosing_a_pin_earns_nothing<Item: Copy, Id: Key>(
   without: Trial,
   along: Trial,
 ) {
-  claim if pin.position < limit
+  claim if (pin.position < limit or limit == Size.largest())
       and blend(a, b, identity, flips, limit, pin) returns page
       and page.items.get(position) is some(item)
       and identity(item) == identity(pin.item)
@@ -73,7 +73,7 @@ pub proof fn with_no_limit_a_pin_always_holds<Item: Copy, Id: Key>(
   flips_never_move_a_pin(a, b, identity, flips, other_flips, Size.largest(), pin)
 }
 
-// A pin at or past the limit changes nothing, even if a ranking holds its item.
+// If there's a limit, a pin at or past it changes nothing, even if a ranking holds its item.
 pub proof fn a_pin_past_the_limit_is_ignored<Item: Copy, Id: Key>(
   a: [Item],
   b: [Item],
@@ -82,12 +82,14 @@ pub proof fn a_pin_past_the_limit_is_ignored<Item: Copy, Id: Key>(
   limit: Size,
   pin: Pin<Item>,
 ) {
-  claim if pin.position >= limit {
+  claim if pin.position >= limit and limit < Size.largest() {
     (blend(a, b, identity, flips, limit, pin) succeeds)
       == (blend(a, b, identity, flips, limit) succeeds)
   }
 
-  claim if pin.position >= limit and blend(a, b, identity, flips, limit) returns plain {
+  claim if pin.position >= limit
+      and limit < Size.largest()
+      and blend(a, b, identity, flips, limit) returns plain {
     identical(blend(a, b, identity, flips, limit, pin), plain)
   }
 }
