@@ -141,7 +141,7 @@ proof fn same_visitors(study: Study, other: Study) {
 
   // Each study lists a name once if it has trials, and otherwise not at all.
   prove every name: Text { study.names().count_of(name) == other.names().count_of(name) } by {
-    named_once(study, name)
+    named_once(study, name)  // This study lists the name once just if it has trials.
     named_once(other, name)  // The same goes for the other study.
   }
 }
