@@ -1,10 +1,5 @@
 import teamdraft { Credit, OutOfFlips, Pin, Trial, blend, flips_needed }
-import ./helpers { spelling }
-
-// Blends rankings of letters, and spells the result.
-fn spelled(a: Str, b: Str, flips: [Bool], limit: Size = Size.largest()) -> Text {
-  spelling(blend(a.bytes, b.bytes, letter => letter, flips, limit))
-}
+import ./helpers { blend_letters, spelled }
 
 test "each round's flip says who goes first" {
   expect spelled("PQRS", "WXYZ", [true, true], limit: 4) == "PWQX abab"
@@ -32,7 +27,7 @@ test "a choice below the fair depth is valid, and earns nothing" {
   flips = [true, false, true]
   expect spelled("ABC", "XYZ", flips) == "AXYBCZ abb---"
 
-  owners = blend("ABC".bytes, "XYZ".bytes, letter => letter, flips).owners
+  owners = blend_letters("ABC", "XYZ", flips).owners
   trial = Trial { owners, chosen: [1, 3, 4] }
   expect trial.credit() == Credit { a: 0, b: 1 }
   expect trial.outcome() == :loss
@@ -81,12 +76,11 @@ test "agreeing again after a difference isn't part of the opening" {
 }
 
 test "a shared opening counts toward the fair depth" {
-  a = "ABCDE".chars.map(letter => (letter, "a"))
-  b = "ABCDEFGHIJ".chars.map(letter => (letter, "b"))
-  blended = blend(a, b, item => item.0, [true], limit: 10)
-  expect blended.items == a + b[5..]
-  expect blended.owners == List.filled(10, :neither)
-  expect Trial { owners: blended.owners, chosen: [7] }.outcome() == :tie
+  (a, b) = ("ABCDE", "abcdefghij")
+  expect spelled(a, b, [true], limit: 10) == "ABCDEfghij ----------"
+
+  owners = blend_letters(a, b, [true], limit: 10).owners
+  expect Trial { owners, chosen: [7] }.outcome() == :tie
 }
 
 test "the list stops at its limit, even inside a round or the opening" {
@@ -138,19 +132,14 @@ test "the first flip says whose version of a shared item is shown" {
   expect blend(a, b, hit => hit.url, [false]).items == b
 }
 
-// Like `spelled`, but `b`'s version of each letter is in lower case.
-fn spelled_with_versions(a: Str, b: Str, flips: [Bool]) -> Text {
-  spelling(blend(a.bytes, b.lower_ascii().bytes, letter => letter.lower_ascii(), flips))
-}
-
 test "an opening has a flip of its own, and the rounds use the flips after it" {
-  expect spelled_with_versions("SAB", "SXY", [true, false, true]) == "SxABy -ba--"
-  expect spelled_with_versions("SAB", "SXY", [false, false, true]) == "sxABy -ba--"
+  expect spelled("SAB", "sxy", [true, false, true]) == "SxABy -ba--"
+  expect spelled("SAB", "sxy", [false, false, true]) == "sxABy -ba--"
 }
 
 test "an opening has one flip, however long it is" {
-  expect spelled_with_versions("STA", "STX", [true, false]) == "STxA --b-"
-  expect spelled_with_versions("STA", "STX", [false, true]) == "stAx --a-"
+  expect spelled("STA", "stx", [true, false]) == "STxA --b-"
+  expect spelled("STA", "stx", [false, true]) == "stAx --a-"
 }
 
 test "items and identities may be borrowed text" {

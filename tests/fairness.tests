@@ -1,6 +1,7 @@
 // People whose choices say nothing about the rankings must not make either one win.
 
 import teamdraft { Pin, Tally, Trial, blend }
+import ./helpers { blend_letters, p_at }
 
 // Every way that `count` flips can fall.
 fn all_flips(count: Size) -> List<List<Bool>> {
@@ -12,12 +13,12 @@ fn tally_of_blind_choices(
   a: Str,
   b: Str,
   flip_count: Size,
-  limit: Size = Size.largest(),
+  limit: Size? = none,
   pin: Pin<u8>? = none,
 ) -> Tally {
   var total = Tally.new()
   for flips in all_flips(flip_count) {
-    owners = blend(a.bytes, b.bytes, letter => letter, flips, limit, pin).owners
+    owners = blend_letters(a, b, flips, limit, pin).owners
     for position in 0..owners.size { total.add(Trial { owners, chosen: [position] }) }
   }
 
@@ -45,18 +46,16 @@ test "a list that stops at the fair depth has an owner for each position" {
 }
 
 test "a ranking doesn't win because the other holds the pinned item" {
-  pin = Pin<u8> { item: 'P', position: each(0..=5) }
-  expect tally_of_blind_choices(each("PA", "AP"), "XYZ", 2, pin: pin)
+  expect tally_of_blind_choices(each("PA", "AP"), "XYZ", 2, pin: p_at(each(0..=5)))
     == Tally { wins: 2, losses: 2, ties: 16 }
 }
 
 test "wherever the rankings hold a pinned item, no flips move it or give it an owner" {
   (a, b) = (each("PABC", "APBC", "ABCP", "XPA", "P"), each("PXY", "XPA", "ABP", "XYZ"))
   (position, limit) = (each(0..4), each(4, 10))
-  pin = Pin<u8> { item: 'P', position }
   others = Set.of("{a}{b}".bytes).size - 1
   for flips in all_flips(3) {
-    shown = blend(a.bytes, b.bytes, letter => letter, flips, limit, pin)
+    shown = blend_letters(a, b, flips, limit, p_at(position))
     expect shown.items.count(letter => letter == 'P') == 1
     expect shown.items[min(position, others)] == 'P'
     expect shown.owners[min(position, others)] == :neither
@@ -108,7 +107,7 @@ test "a ranking doesn't win because people pass over its version of the opening"
 // This is where that fairness ends. It follows from the spec's draft, and README warns of it.
 test "the ranking that places an item lower can own it however the flips fall" {
   for flips in all_flips(6) {
-    shown = blend("ABCDEFGHIJ".bytes, "EAFBDCGHIJ".bytes, letter => letter, flips, 10)
+    shown = blend_letters("ABCDEFGHIJ", "EAFBDCGHIJ", flips, limit: 10)
     position = shown.items.find('D') else panic("all ten items fit")
     expect shown.owners[position] == :b
   }

@@ -1,12 +1,34 @@
-// Helpers that spell blends and build studies for the other tests.
+// Helpers that blend letters and build studies for the other tests.
 
-import teamdraft { Blend, Study, Trial }
+import teamdraft { Blend, Pin, Study, Trial, blend }
 
-// Spells a blend of letters as the list and then its owners, with a dash for neither.
-pub fn spelling(blended: Blend<u8>) -> Text {
+// The most that a count, a limit or a position can be. It's the documented number and not
+// `Size.largest()`, so that the tests don't take their limit from the code.
+pub const largest: Size = 1 << 56
+
+// Each letter is an item, and its upper and lower case are two versions of it.
+pub fn blend_letters(
+  a: Str,
+  b: Str,
+  flips: [Bool],
+  limit: Size? = none,
+  pin: Pin<u8>? = none,
+) -> Blend<u8> {
+  match limit {
+    some(size) => blend(a.bytes, b.bytes, letter => letter.lower_ascii(), flips, size, pin)
+    none => blend(a.bytes, b.bytes, letter => letter.lower_ascii(), flips, pin: pin)
+  }
+}
+
+// Spells that blend as the list and then its owners, with a dash for neither.
+pub fn spelled(a: Str, b: Str, flips: [Bool], limit: Size? = none, pin: Pin<u8>? = none) -> Text {
+  blended = blend_letters(a, b, flips, limit, pin)
   marks = blended.owners.map(owner => if owner == :neither { "-" } else { owner.name })
   "{blended.items.utf8_lossy()} {marks.join("")}"
 }
+
+// Pins the letter P.
+pub fn p_at(position: Size) -> Pin<u8> { Pin { item: 'P', position } }
 
 // W is a win, L is a loss and D is a tie with credit. O chooses an unowned item, and N nothing.
 pub fn trial(letter: Str) -> Trial {

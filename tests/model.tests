@@ -2,6 +2,7 @@
 
 import json
 import teamdraft { Blend, Owner, Pin, Tally, Trial, blend, flips_needed }
+import ./helpers { blend_letters }
 
 // With few pages, generated rankings often overlap and repeat themselves.
 type Page = Int where 0 <= it <= 7
@@ -220,7 +221,7 @@ test "someone who chooses by position alone favors neither of two orders of the 
 
   var total = Tally.new()
   for bits in 0..8 {
-    owners = blend("PQRST".bytes, b.bytes, letter => letter, low_bits(bits, 3)).owners
+    owners = blend_letters("PQRST", b, low_bits(bits, 3)).owners
     total.add(Trial { owners, chosen })
   }
 

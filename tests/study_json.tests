@@ -1,8 +1,6 @@
 import json
 import teamdraft { Study, Tally }
-import ./helpers { study_of }
-
-const largest = 1 << 56
+import ./helpers { largest, study_of }
 
 // The counts are the wins, the losses, the credited ties and the uncredited ties.
 fn visitor(name: Str, counts: [Int; 4]) -> Text {

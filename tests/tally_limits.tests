@@ -2,8 +2,7 @@
 
 import json
 import teamdraft { NoSuchPosition, Outcome, Owner, Tally, TallyFull, Trial }
-
-const largest = 1 << 56
+import ./helpers { largest }
 
 // A tally with this count of one outcome, and one of each of the others.
 fn tally_with(outcome: Outcome, count: Size) -> Tally {
