@@ -168,24 +168,7 @@ fn with_trap(pages: [Page], limit: Size) -> List<Int> {
   ranking
 }
 
-test "no ranking is read past as many distinct items as the limit" (
-  a: [Page],
-  b: [Page],
-  flips: [Bool; 8],
-  limit: Page,
-) {
-  blended = blend(
-    with_trap(a, limit),
-    with_trap(b, limit),
-    page => if page >= 0 { page } else { panic("read too far") },
-    flips,
-    limit,
-  )
-  expect blended
-    == blend(a.map(page => Int(page)), b.map(page => Int(page)), page => page, flips, limit)
-}
-
-test "a pin makes no ranking be read past as many distinct items as the limit" (
+test "no ranking is read past as many distinct items as the limit, with a pin or without" (
   a: [Page],
   b: [Page],
   flips: [Bool; 8],
@@ -193,17 +176,19 @@ test "a pin makes no ranking be read past as many distinct items as the limit" (
   item: Page,
   position: Page,
 ) {
-  pin = Pin<Int> { item, position }
-  blended = blend(
-    with_trap(a, limit),
-    with_trap(b, limit),
-    page => if page >= 0 { page } else { panic("read too far") },
-    flips,
-    limit,
-    pin,
-  )
-  expect blended
-    == blend(a.map(page => Int(page)), b.map(page => Int(page)), page => page, flips, limit, pin)
+  pins: List<Pin<Int>?> = [none, Pin<Int> { item, position }]
+  for pin in pins {
+    blended = blend(
+      with_trap(a, limit),
+      with_trap(b, limit),
+      page => if page >= 0 { page } else { panic("read too far") },
+      flips,
+      limit,
+      pin,
+    )
+    expect blended
+      == blend(a.map(page => Int(page)), b.map(page => Int(page)), page => page, flips, limit, pin)
+  }
 }
 
 test "a long run of repeats isn't read once the other ranking has set the fair depth" {

@@ -1,12 +1,7 @@
 // People whose choices say nothing about the rankings must not make either one win.
 
 import teamdraft { Pin, Tally, Trial, blend }
-import ./helpers { blend_letters, p_at }
-
-// Every way that `count` flips can fall.
-fn all_flips(count: Size) -> List<List<Bool>> {
-  List.filled_by(1 << count, bits => List.filled_by(count, at => ((bits >> at) & 1) == 1))
-}
+import ./helpers { all_flips, blend_letters, low_bits, p_at }
 
 // One trial for each way that the flips can fall and each position that a person can choose.
 fn tally_of_blind_choices(
@@ -60,6 +55,20 @@ test "wherever the rankings hold a pinned item, no flips move it or give it an o
     expect shown.items[min(position, others)] == 'P'
     expect shown.owners[min(position, others)] == :neither
   }
+}
+
+test "someone who chooses by position alone favors neither of two orders of the same items" {
+  b = each("PQRST", "PQTSR", "PRSTQ", "QRSTP", "TSRQP")
+  habit = low_bits(each(0..32), 5)
+  chosen = [0, 1, 2, 3, 4].filter(position => habit[position])
+
+  var total = Tally.new()
+  for flips in all_flips(3) {
+    owners = blend_letters("PQRST", b, flips).owners
+    total.add(Trial { owners, chosen })
+  }
+
+  expect total.wins == total.losses
 }
 
 // With few pages, generated rankings often overlap and repeat themselves. Four flips are enough.

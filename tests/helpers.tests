@@ -1,4 +1,4 @@
-// Helpers that blend letters and build studies for the other tests.
+// Helpers that blend letters, make flips and build studies for the other tests.
 
 import teamdraft { Blend, Pin, Study, Trial, blend }
 
@@ -29,6 +29,18 @@ pub fn spelled(a: Str, b: Str, flips: [Bool], limit: Size? = none, pin: Pin<u8>?
 
 // Pins the letter P.
 pub fn p_at(position: Size) -> Pin<u8> { Pin { item: 'P', position } }
+
+// Unpacks `count` bits, lowest first. Any beyond the eighth are false.
+pub fn low_bits(bits: Int, count: Size) -> List<Bool> {
+  List.filled_by(count, at => at < 8 and ((bits >> at) & 1) == 1)
+}
+
+// Every way that `count` flips can fall.
+pub fn all_flips(count: Size) -> List<List<Bool>> {
+  require count <= 8
+
+  List.filled_by(1 << count, bits => low_bits(bits, count))
+}
 
 // W is a win, L is a loss and D is a tie with credit. O chooses an unowned item, and N nothing.
 pub fn trial(letter: Str) -> Trial {

@@ -2,7 +2,7 @@
 
 import json
 import teamdraft { Blend, Owner, Pin, Tally, Trial, blend, flips_needed }
-import ./helpers { blend_letters }
+import ./helpers { all_flips, low_bits }
 
 // With few pages, generated rankings often overlap and repeat themselves.
 type Page = Int where 0 <= it <= 7
@@ -85,10 +85,6 @@ fn model_page(a: [Hit], b: [Hit], flips: [Bool], limit: Size, pin: Pin<Hit>?) ->
     items: rest.items[..above] + [pinned.item] + rest.items[above..],
     owners: rest.owners[..above] + [Owner.neither] + rest.owners[above..],
   }
-}
-
-fn low_bits(bits: Int, count: Size) -> List<Bool> {
-  List.filled_by(count, i => i < 8 and ((bits >> i) & 1) == 1)
 }
 
 // Matches items by a number, a text, a part that's borrowed from a text, and a tuple.
@@ -190,10 +186,7 @@ test "every small blend matches the model" {
   rankings_b = small_rankings(2)
   for a in small_rankings(1) {
     for b in rankings_b {
-      for bits in 0..8 {
-        flips = low_bits(bits, flips_needed(a.size, b.size))
-        expect_to_match_model(a, b, flips)
-      }
+      for flips in all_flips(flips_needed(a.size, b.size)) { expect_to_match_model(a, b, flips) }
     }
   }
 }
@@ -204,28 +197,12 @@ test "every small blend with a pin matches the model" {
   rankings_b = small_rankings(2)
   for a in small_rankings(1) {
     for b in rankings_b {
-      flip_count = flips_needed(a.size, b.size, limit)
-      for bits in 0..1 << flip_count {
-        flips = low_bits(bits, flip_count)
+      for flips in all_flips(flips_needed(a.size, b.size, limit)) {
         expect blend(a, b, hit => hit.page, flips, limit, pin)
           == model_page(a, b, flips, limit, pin)
       }
     }
   }
-}
-
-test "someone who chooses by position alone favors neither of two orders of the same items" {
-  b = each("PQRST", "PQTSR", "PRSTQ", "QRSTP", "TSRQP")
-  habit = low_bits(each(0..32), 5)
-  chosen = [0, 1, 2, 3, 4].filter(position => habit[position])
-
-  var total = Tally.new()
-  for bits in 0..8 {
-    owners = blend_letters("PQRST", b, low_bits(bits, 3)).owners
-    total.add(Trial { owners, chosen })
-  }
-
-  expect total.wins == total.losses
 }
 
 // One person's search. The bits of `habit` say which positions they choose.
