@@ -42,6 +42,10 @@ test "a ranking that repeats an item shows it once, and loses no turn" {
   expect spelled("PPPQRS", "WXYZ", [true, true], limit: 4) == "PWQX abab"
 }
 
+test "a repeat in another version is still a repeat" {
+  expect spelled("AaBbC", "XYZ", [false, true, true]) == "XABYCZ baa---"
+}
+
 test "when one ranking runs out, the other adds the rest without flips" {
   expect spelled("P", "XYZ", [true]) == "PXYZ a---"
   expect spelled("PQR", "", []) == "PQR ---"

@@ -23,6 +23,12 @@ test "a pin doesn't end a shared opening" {
   expect spelled("STAB", "stxy", usual_flips, limit: 5, pin: p_at(1)) == "SPTxA ---ba"
 }
 
+test "an opening with a pin inside it still takes its flip" {
+  expect spelled("ABC", "abc", [false], pin: p_at(1)) == "aPbc ----"
+  expect spelled("ABC", "abc", [], pin: p_at(1)) fails OutOfFlips { given: 0 }
+  expect "{OutOfFlips { given: 0 }}" == "the draft needs more than 0 flips"
+}
+
 test "a pinned item comes last if the rankings run out before its position" {
   expect spelled("A", "X", usual_flips, limit: 10, pin: p_at(5)) == "AXP a--"
   expect spelled("", "", [], limit: 10, pin: p_at(5)) == "P -"
@@ -80,6 +86,10 @@ test "a ranking that holds the pinned item passes over it, and loses no turn" {
   b = each("WXYZ", "WPXYZ")
   expect spelled(a, b, usual_flips, limit: 5, pin: p_at(0)) == "PAWXB -abba"
   expect spelled(a, b, usual_flips, limit: 5, pin: p_at(4)) == "AWXBP abba-"
+}
+
+test "rankings that hold only the pinned item add nothing, and need no flip" {
+  expect spelled("pp", "p", [], limit: 10, pin: p_at(3)) == "P -"
 }
 
 test "a ranking's copy of the pinned item doesn't add to the fair depth" {

@@ -26,6 +26,13 @@ test "a position outside the list is refused" {
   expect choosing([1, bad]).outcome() fails NoSuchPosition { position: bad, list_size: 5 }
 }
 
+test "a refusal names the first bad position that was chosen" {
+  trial = Trial { owners: [:a], chosen: [0, 7, -1] }
+  expect trial.credit() fails NoSuchPosition { position: 7, list_size: 1 }
+  expect "{NoSuchPosition { position: 7, list_size: 1 }}"
+    == "a list of 1 item has no position 7, counting from 0"
+}
+
 test "each trial counts once, however wide its margin" {
   trials = [
     choosing([1, 4]),
@@ -72,6 +79,7 @@ test "owners are logged as JSON, and scored once the choices are known" {
 test "trials and tallies are read and written as JSON" {
   trial = json.decode<Trial>(`{"owners":["neither","b","a"],"chosen":[2]}`)
   expect json.encode(tally([trial])) == `{"wins":1,"losses":0,"ties":0}`
+  expect json.encode(tally([])) == `{"wins":0,"losses":0,"ties":0}`
 }
 
 test "a logged trial that lacks its choices isn't taken for a tie" {

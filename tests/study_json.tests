@@ -1,6 +1,6 @@
 import json
-import teamdraft { Study, Tally }
-import ./helpers { largest, study_of }
+import teamdraft { NoSuchPosition, Study, Tally, Trial }
+import ./helpers { largest, study_of, trial }
 
 // The counts are the wins, the losses, the credited ties and the uncredited ties.
 fn visitor(name: Str, counts: [Int; 4]) -> Text {
@@ -15,6 +15,23 @@ test "a study is written as four counts for each visitor" {
   expect json.encode(Study.new()) == `{"visitors":[]}`
   expect json.encode(study_of([("ann", "W L L D D D N O N O"), ("", "W")]))
     == listing([visitor("ann", [1, 2, 3, 4]), visitor("", [1, 0, 0, 0])])
+}
+
+test "visitors are listed in the order that they were first counted, which equality ignores" {
+  var first = Study.new()
+  expect first.record("cy", Trial { owners: [:a], chosen: [1] }) fails NoSuchPosition { .. }
+  for name in ["bo", "ann"] { first.record(name, trial("W")) }
+  second = study_of([("cy", "L"), ("ann", "L"), ("al", "L")])
+
+  var into_first = copy first, into_second = copy second
+  into_first.merge(second)
+  into_second.merge(first)
+
+  (al, ann) = (visitor("al", [0, 1, 0, 0]), visitor("ann", [1, 1, 0, 0]))
+  (bo, cy) = (visitor("bo", [1, 0, 0, 0]), visitor("cy", [0, 1, 0, 0]))
+  expect json.encode(into_first) == listing([bo, ann, cy, al])
+  expect json.encode(into_second) == listing([cy, ann, al, bo])
+  expect into_first == into_second
 }
 
 test "any names read back unchanged" (names: [Text]) {

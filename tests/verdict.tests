@@ -123,6 +123,20 @@ test "a verdict prints as one line" {
       + "a's share unknown (interval 0 to 1), p = 1"
 }
 
+test "one vote gives no winner, even at the largest risk" {
+  expect "{voting(1, 0).verdict(0.5)}"
+    == "No winner at risk 0.5: 1 vote for a and 0 for b, a's share 1 (interval 0.25 to 1), p = 1"
+}
+
+test "at the smallest risk, it takes 31 votes to win" {
+  expect "{voting(30, 0).verdict(0.000000001)}"
+    == "No winner at risk 0.000000001: 30 votes for a and 0 for b, "
+      + "a's share 1 (interval 0.48974 to 1), p = 1.86265e-9"
+  expect "{voting(31, 0).verdict(0.000000001)}"
+    == "Ranking a wins at risk 0.000000001: 31 votes for a and 0 for b, "
+      + "a's share 1 (interval 0.501149 to 1), p = 9.31323e-10"
+}
+
 test "a tiny p-value never prints as 0" {
   (for_a, for_b, ending) = each(
     (440, 130, "p = 2.40754e-40"),
