@@ -82,14 +82,16 @@ TallyFull is Shown {
   fn text(self) -> Text { "a tally can't hold more than 2^56 wins, losses or ties" }
 }
 
+// Adds two counts of a tally or a study. Their limit is that of a Size.
+fn sum_of(count: Size, more: Size) -> Size fails TallyFull {
+  Size.of(count + more) else fail TallyFull {}
+}
+
 pub fn Tally.new() -> Tally { Tally { wins: 0, losses: 0, ties: 0 } }
 
 // Counts one more trial. One that's refused changes nothing.
 pub fn Tally.add(edit self, trial: Trial) fails NoSuchPosition | TallyFull {
-  spec has_room =
-    (old self).has_room_for(Int(trial.lead() > 0), Int(trial.lead() < 0), Int(trial.lead() == 0))
-
-  claim succeeds == (trial.is_valid() and has_room)
+  claim succeeds == (trial.is_valid() and (old self).has_room_for_trial(trial))
   claim (fails NoSuchPosition) == not trial.is_valid()
   claim if fails NoSuchPosition(problem) { trial.has_problem(problem) }
   claim @wins == old @wins + Int(succeeds and trial.lead() > 0)
@@ -115,15 +117,11 @@ pub fn Tally.merge(edit self, other: Tally) fails TallyFull {
 
   claim if fails { self == old self }
 
-  if other.wins > Size.largest() - @wins
-      or other.losses > Size.largest() - @losses
-      or other.ties > Size.largest() - @ties {
-    fail TallyFull {}
+  self = Tally {
+    wins: sum_of(@wins, other.wins),
+    losses: sum_of(@losses, other.losses),
+    ties: sum_of(@ties, other.ties),
   }
-
-  @wins += other.wins
-  @losses += other.losses
-  @ties += other.ties
 }
 
 // The first trial of a batch that was refused, and why.
@@ -187,4 +185,8 @@ pub spec fn Trial.lead(self) -> Int { @chosen_from(:a) - @chosen_from(:b) }
 
 pub spec fn Tally.has_room_for(self, wins: Int, losses: Int, ties: Int) -> Bool {
   @wins + wins <= 1 << 56 and @losses + losses <= 1 << 56 and @ties + ties <= 1 << 56
+}
+
+pub spec fn Tally.has_room_for_trial(self, trial: Trial) -> Bool {
+  @has_room_for(Int(trial.lead() > 0), Int(trial.lead() < 0), Int(trial.lead() == 0))
 }

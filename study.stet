@@ -39,10 +39,6 @@ fn History.add(edit self, other: History) fails TallyFull {
   }
 }
 
-fn sum_of(count: Size, more: Size) -> Size fails TallyFull {
-  Size.of(count + more) else fail TallyFull {}
-}
-
 pub fn Study.new() -> Study {
   claim result.tally == Tally { wins: 0, losses: 0, ties: 0 } and result.names().is_empty()
 
@@ -52,10 +48,7 @@ pub fn Study.new() -> Study {
 // Counts one more trial for this visitor. Any text is a name, and names match exactly. A trial
 // that's refused changes nothing, and adds no visitor.
 pub fn Study.record(edit self, visitor: Str, trial: Trial) fails NoSuchPosition | TallyFull {
-  spec has_room =
-    (old @tally).has_room_for(Int(trial.lead() > 0), Int(trial.lead() < 0), Int(trial.lead() == 0))
-
-  claim succeeds == (trial.is_valid() and has_room)
+  claim succeeds == (trial.is_valid() and (old @tally).has_room_for_trial(trial))
   claim (fails NoSuchPosition) == not trial.is_valid()
   claim if fails NoSuchPosition(problem) { trial.has_problem(problem) }
   claim if fails { identical(self, old self) }

@@ -50,7 +50,9 @@ spec fn is_possible(visitors: [LoggedVisitor]) -> Bool {
     and visitors.all(
       visitor => visitor.trials.wins + visitor.trials.losses + visitor.trials.ties() > 0
     )
-    and visitors.sum(visitor => visitor.trials.wins) <= 1 << 56
-    and visitors.sum(visitor => visitor.trials.losses) <= 1 << 56
-    and visitors.sum(visitor => visitor.trials.ties()) <= 1 << 56
+    and Tally { wins: 0, losses: 0, ties: 0 }.has_room_for(
+      visitors.sum(visitor => visitor.trials.wins),
+      visitors.sum(visitor => visitor.trials.losses),
+      visitors.sum(visitor => visitor.trials.ties()),
+    )
 }
