@@ -2,11 +2,11 @@
 // this file calls each with several kinds of item and identity. Each caller also makes a claim of
 // its own, to show that a user can build on `blend`'s. Users can't import this file.
 
-import ./experiment
-import ./fairness
-import ./laws
-import ./pinning
-import ./study_laws
+import ./laws/experiment
+import ./laws/fairness
+import ./laws/ownership
+import ./laws/pinning
+import ./laws/studies
 import ./teamdraft { Blend, Pin, Trial, blend, in_force, laid_out, unpinned }
 
 // Two items can have the same identity and still differ.
@@ -114,9 +114,9 @@ proof fn cite_laws<Item: Copy, Id: Key>(
     fairness.opening_flip_only_picks_versions(a, b, identity, a, [true], [false], limit, pin)
   }
 
-  laws.swapping_mirrors_the_owners(a, b, identity, flips, opposite, limit, pin)
-  laws.shared_opening_has_no_owner(a, b, identity, 0, flips, limit, pin)
-  laws.owners_offered_their_items(a, b, identity, flips, limit, pin)
+  ownership.swapping_mirrors_the_owners(a, b, identity, flips, opposite, limit, pin)
+  ownership.shared_opening_has_no_owner(a, b, identity, 0, flips, limit, pin)
+  ownership.owners_offered_their_items(a, b, identity, flips, limit, pin)
   if pin is some(pinned) {
     trial = Trial { owners: [], chosen: [] }
     pinning.flips_never_move_a_pin(a, b, identity, flips, opposite, limit, pinned)

@@ -2,7 +2,7 @@
 // types that they're checked for.
 
 import json
-import ./teamdraft {
+import ../teamdraft {
   Owner, Pin, Study, Tally, Trial, best_left, blend, drafted, fair_depth, has_items_left, in_force,
   is_among, is_pinned, laid_out, tally, unpinned,
 }

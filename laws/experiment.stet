@@ -1,8 +1,8 @@
 // Follows the rules all the way from rankings and chosen positions to wins, losses and ties. Like
 // laws.stet, this is only here for its proofs.
 
-import ./laws { mirrored, turns_within }
-import ./teamdraft {
+import ./ownership { mirrored, turns_within }
+import ../teamdraft {
   Outcome, Owner, Pin, Tally, Trial, best_left, blend, drafted, in_force, is_among, laid_out, tally,
   unpinned,
 }
@@ -185,10 +185,10 @@ proof fn outcomes_mirror<Item, Id: Key>(
 
   claim are_opposite(outcome_of(search, identity), outcome_of(swapped, identity))
 
-  laws.layouts_mirror(
+  ownership.layouts_mirror(
     search.a, search.b, identity, search.flips, swapped.flips, search.limit, search.pin,
   )
-  laws.layouts_mirror(
+  ownership.layouts_mirror(
     search.b, search.a, identity, swapped.flips, search.flips, search.limit, search.pin,
   )
 }
@@ -263,8 +263,8 @@ pub proof fn draft_starts_with_the_opening<Item, Id: Key>(
   if turns > 0 {
     draft_starts_with_the_opening(a, b, opening, identity, flips, turns - 1)
     if turns <= opening.size and drafted(a, b, identity, flips, turns - 1) returns before {
-      laws.versions_are_ignored(a, before.items, opening[..turns - 1], identity)
-      laws.versions_are_ignored(b, before.items, opening[..turns - 1], identity)
+      ownership.versions_are_ignored(a, before.items, opening[..turns - 1], identity)
+      ownership.versions_are_ignored(b, before.items, opening[..turns - 1], identity)
     }
   }
 }

@@ -2,8 +2,8 @@
 // this is only here for its proofs.
 
 import ./experiment { opens_with }
-import ./laws { mirrored, place_in_draft, turns_within }
-import ./teamdraft {
+import ./ownership { mirrored, place_in_draft, turns_within }
+import ../teamdraft {
   Pin, best_left, blend, drafted, fair_depth, has_items_left, in_force, is_pinned, unpinned,
   without_repeats,
 }
@@ -127,10 +127,10 @@ proof fn opposite_drafts_mirror<Item, Id: Key>(
       outlasts(b, one.items, identity)
       outlasts(a, other.items, identity)
       outlasts(b, other.items, identity)
-      laws.counts_mirror(one.pickers)
+      ownership.counts_mirror(one.pickers)
       if one.pickers.all(picker => picker == :neither) {
-        laws.versions_are_ignored(a, one.items, other.items, identity)
-        laws.versions_are_ignored(b, one.items, other.items, identity)
+        ownership.versions_are_ignored(a, one.items, other.items, identity)
+        ownership.versions_are_ignored(b, one.items, other.items, identity)
       }
     }
   }
@@ -189,7 +189,13 @@ pub proof fn flips_never_shorten_the_list<Item: Copy, Id: Key>(
 
   rest_a = unpinned(a, in_force(pin, limit), identity)
   rest_b = unpinned(b, in_force(pin, limit), identity)
-  laws.picks_come_from_their_rankings(rest_a, rest_b, identity, flips, turns_within(limit, pin))
+  ownership.picks_come_from_their_rankings(
+    rest_a,
+    rest_b,
+    identity,
+    flips,
+    turns_within(limit, pin),
+  )
   if blend(a, b, identity, flips, limit, pin) returns one
       and blend(a, b, identity, other_flips, limit, pin) returns other
       and other.items.size < limit {
@@ -233,11 +239,11 @@ proof fn drafts_differ_only_in_versions<Item, Id: Key>(
     experiment.draft_starts_with_the_opening(a, b, opening, identity, tails, turns - 1)
     if drafted(a, b, identity, heads, turns - 1) returns one
         and drafted(a, b, identity, tails, turns - 1) returns other {
-      laws.versions_are_ignored(a, one.items, other.items, identity)
-      laws.versions_are_ignored(b, one.items, other.items, identity)
+      ownership.versions_are_ignored(a, one.items, other.items, identity)
+      ownership.versions_are_ignored(b, one.items, other.items, identity)
       if one.items.size <= opening.size {
-        laws.versions_are_ignored(a, one.items, opening[..one.items.size], identity)
-        laws.versions_are_ignored(b, one.items, opening[..one.items.size], identity)
+        ownership.versions_are_ignored(a, one.items, opening[..one.items.size], identity)
+        ownership.versions_are_ignored(b, one.items, opening[..one.items.size], identity)
       }
     }
   }
