@@ -6,8 +6,13 @@ import ./laws/experiment
 import ./laws/fairness
 import ./laws/ownership
 import ./laws/pinning
-import ./laws/studies
 import ./teamdraft { Blend, Pin, Trial, blend, in_force, laid_out, unpinned }
+
+// These laws aren't generic, so importing them is all that it takes to have them proved with the
+// rest.
+import ./laws/logs
+import ./laws/scoring
+import ./laws/studies
 
 // Two items can have the same identity and still differ.
 pub data Hit { page: Int, url: Text, score: F64 }

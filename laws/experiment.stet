@@ -1,11 +1,11 @@
 // Follows the rules all the way from rankings and chosen positions to wins, losses and ties. Like
 // laws.stet, this is only here for its proofs.
 
-import ./ownership { mirrored, turns_within }
 import ../teamdraft {
-  Outcome, Owner, Pin, Tally, Trial, best_left, blend, drafted, in_force, is_among, laid_out, tally,
-  unpinned,
+  Outcome, Owner, Pin, Tally, Trial, best_left, blend, drafted, in_force, laid_out, tally, unpinned,
 }
+import ./ownership
+import ./terms { turns_within }
 
 // All that goes into one trial.
 pub data Search<Item> {

@@ -1,12 +1,13 @@
 // Shows that neither a position nor a version of the opening favors either ranking. Like laws.stet,
 // this is only here for its proofs.
 
-import ./experiment { opens_with }
-import ./ownership { mirrored, place_in_draft, turns_within }
 import ../teamdraft {
   Pin, best_left, blend, drafted, fair_depth, has_items_left, in_force, is_pinned, unpinned,
   without_repeats,
 }
+import ./experiment { opens_with }
+import ./ownership
+import ./terms { mirrored, place_in_draft, turns_within }
 
 // At any limit, the opposite flips give each position that one ranking owned to the other. So with
 // fair coins, each is as likely to own it.

@@ -1,19 +1,11 @@
 // Rules that span several calls. This file is only here for its proofs, and proved.stet names the
 // types that they're checked for.
 
-import json
 import ../teamdraft {
-  Owner, Pin, Study, Tally, Trial, best_left, blend, drafted, fair_depth, has_items_left, in_force,
-  is_among, is_pinned, laid_out, tally, unpinned,
+  Owner, Pin, best_left, blend, drafted, fair_depth, has_items_left, in_force, is_among, is_pinned,
+  laid_out, unpinned,
 }
-
-pub spec fn mirrored(owner: Owner) -> Owner {
-  match owner {
-    :a => :b
-    :b => :a
-    :neither => :neither
-  }
-}
+import ./terms { may_own, mirrored, place_in_draft, turns_within }
 
 // Swapping the rankings and the flips gives the same list, with the owners mirrored.
 pub proof fn swapping_mirrors_the_owners<Item: Copy, Id: Key>(
@@ -33,15 +25,6 @@ pub proof fn swapping_mirrors_the_owners<Item: Copy, Id: Key>(
   }
 
   layouts_mirror(a, b, identity, flips, opposite, limit, pin)
-}
-
-// So the same choices earn each ranking what the other had.
-pub proof fn mirrored_owners_mirror_the_credit(trial: Trial, swapped: Trial) {
-  require swapped.owners == trial.owners.map(mirrored) and swapped.chosen == trial.chosen
-
-  claim if trial.credit() returns credit {
-    swapped.credit().a == credit.b and swapped.credit().b == credit.a
-  }
 }
 
 pub spec fn open_alike<Item, Id: Key>(
@@ -77,25 +60,6 @@ pub proof fn shared_opening_has_no_owner<Item: Copy, Id: Key>(
   opening_comes_first(rest_a, rest_b, identity, size, flips, turns_within(limit, pin))
 }
 
-pub spec fn may_own<Item, Id: Key>(
-  owner: Owner,
-  item: Item,
-  a: [Item],
-  b: [Item],
-  identity: fn(Item) -> Id,
-) -> Bool {
-  match owner {
-    :a => is_among(item, a, identity)
-    :b => is_among(item, b, identity)
-    :neither => is_among(item, a, identity) and is_among(item, b, identity)
-  }
-}
-
-// Where the item at this position would be, if a pin hadn't moved it down.
-pub spec fn place_in_draft<Item>(at: Int, limit: Int, pin: Pin<Item>?) -> Int {
-  if in_force(pin, limit) is some(pinned) and pinned.position < at { at - 1 } else { at }
-}
-
 // An item that only one ranking offered is never credited to the other, or, above the fair depth,
 // to neither, unless it's pinned.
 pub proof fn owners_offered_their_items<Item: Copy, Id: Key>(
@@ -123,34 +87,7 @@ pub proof fn owners_offered_their_items<Item: Copy, Id: Key>(
   picks_come_from_their_rankings(rest_a, rest_b, identity, flips, turns_within(limit, pin))
 }
 
-// Wherever a batch is split, tallying the parts and merging them gives the tally of the whole.
-pub fn tally_in_parts(trials: [Trial], split: Size) -> Tally {
-  require split <= trials.size
-
-  claim succeeds == (tally(trials) succeeds)
-  claim if succeeds { result == tally(trials) }
-
-  var total = tally(trials[..split])
-  total.merge(tally(trials[split..]))
-  total
-}
-
-// What's logged as JSON reads back unchanged.
-pub proof fn logs_read_back(owners: List<Owner>, trial: Trial, total: Tally) {
-  claim json.try_decode<List<Owner>>(json.encode(owners)) == owners
-  claim json.try_decode<Trial>(json.encode(trial)) == trial
-  claim json.try_decode<Tally>(json.encode(total)) == total
-}
-
-pub proof fn studies_read_back(study: Study) {
-  claim json.try_decode<Study>(json.encode(study)) == study
-}
-
 // The rest are steps toward those laws.
-
-pub spec fn turns_within<Item>(limit: Int, pin: Pin<Item>?) -> Int {
-  if in_force(pin, limit) is none { limit } else { limit - 1 }
-}
 
 pub proof fn layouts_mirror<Item, Id: Key>(
   a: [Item],

@@ -1,7 +1,7 @@
 // Shows that a pin can't sway a trial. Like laws.stet, this is only here for its proofs.
 
-import ./fairness
 import ../teamdraft { Pin, Trial, blend }
+import ./fairness
 
 // A pinned item is shown, and it's in the same place however the flips fall.
 pub proof fn flips_never_move_a_pin<Item: Copy, Id: Key>(

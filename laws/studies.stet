@@ -1,7 +1,7 @@
 // Follows a study from its trials to its verdict. Like laws.stet, this is only here for its proofs.
 
-import ./ownership { mirrored }
 import ../teamdraft { History, Study, Trial }
+import ./terms { mirrored }
 
 pub data Visit { name: Text, trial: Trial }
 
