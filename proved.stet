@@ -6,6 +6,7 @@ import ./laws/experiment
 import ./laws/fairness
 import ./laws/ownership
 import ./laws/pinning
+import ./laws/shared_opening { is_whole_opening }
 import ./teamdraft { Blend, Pin, Trial, blend, in_force, laid_out, unpinned }
 
 // These laws aren't generic, so importing them is all that it takes to have them proved with the
@@ -115,12 +116,12 @@ proof fn cite_laws<Item: Copy, Id: Key>(
   rest_b = unpinned(b, in_force(pin, limit), identity)
   opposite = flips.map(flip => not flip)
   fairness.opposite_flips_exchange_the_owners(a, b, identity, flips, opposite, limit, pin)
-  if fairness.is_whole_opening(a, rest_a, rest_b, identity) {
-    fairness.opening_flip_only_picks_versions(a, b, identity, a, [true], [false], limit, pin)
+  if is_whole_opening(a, rest_a, rest_b, identity) {
+    shared_opening.opening_flip_only_picks_versions(a, b, identity, a, [true], [false], limit, pin)
   }
 
   ownership.swapping_mirrors_the_owners(a, b, identity, flips, opposite, limit, pin)
-  ownership.shared_opening_has_no_owner(a, b, identity, 0, flips, limit, pin)
+  shared_opening.shared_opening_has_no_owner(a, b, identity, 0, flips, limit, pin)
   ownership.owners_offered_their_items(a, b, identity, flips, limit, pin)
   if pin is some(pinned) {
     trial = Trial { owners: [], chosen: [] }

@@ -2,9 +2,10 @@
 // laws.stet, this is only here for its proofs.
 
 import ../teamdraft {
-  Outcome, Owner, Pin, Tally, Trial, best_left, blend, drafted, in_force, laid_out, tally, unpinned,
+  Outcome, Owner, Pin, Tally, Trial, blend, in_force, laid_out, tally, unpinned,
 }
 import ./ownership
+import ./shared_opening { opens_with }
 import ./terms { turns_within }
 
 // All that goes into one trial.
@@ -86,18 +87,6 @@ pub proof fn swapping_mirrors_the_tally<Item: Copy, Id: Key>(
     are_opposite(outcome_of(searches[at], identity), outcome_of(swapped[at], identity))
   } by {
     outcomes_mirror(searches[at], swapped[at], identity)
-  }
-}
-
-// The ranking starts with these items, in this order, once its repeats are passed over.
-pub spec fn opens_with<Item, Id: Key>(
-  ranking: [Item],
-  opening: [Item],
-  identity: fn(Item) -> Id,
-) -> Bool {
-  every at in 0..opening.size {
-    best_left(ranking, opening[..at], identity) is some(item)
-      and identity(item) == identity(opening[at])
   }
 }
 
@@ -236,35 +225,7 @@ proof fn opening_is_unowned<Item, Id: Key>(
   pin = in_force(search.pin, search.limit)
   (rest_a, rest_b) = (unpinned(search.a, pin, identity), unpinned(search.b, pin, identity))
   turns = turns_within(search.limit, search.pin)
-  draft_starts_with_the_opening(rest_a, rest_b, opening, identity, search.flips, turns)
-}
-
-pub proof fn draft_starts_with_the_opening<Item, Id: Key>(
-  a: [Item],
-  b: [Item],
-  opening: [Item],
-  identity: fn(Item) -> Id,
-  flips: [Bool],
-  turns: Int,
-) {
-  require opens_with(a, opening, identity) and opens_with(b, opening, identity) and turns >= 0
-
-  claim if drafted(a, b, identity, flips, turns) returns draft {
-    draft.owners.size == draft.items.size
-      and draft.pickers.size == draft.items.size
-      and min(turns, opening.size) <= draft.items.size <= turns
-      and every at in 0..min(turns, opening.size) {
-        identity(draft.items[at]) == identity(opening[at])
-          and draft.pickers[at] == :neither
-          and draft.owners[at] == :neither
-      }
-  }
-
-  if turns > 0 {
-    draft_starts_with_the_opening(a, b, opening, identity, flips, turns - 1)
-    if turns <= opening.size and drafted(a, b, identity, flips, turns - 1) returns before {
-      ownership.versions_are_ignored(a, before.items, opening[..turns - 1], identity)
-      ownership.versions_are_ignored(b, before.items, opening[..turns - 1], identity)
-    }
-  }
+  shared_opening.draft_starts_with_the_opening(
+    rest_a, rest_b, opening, identity, search.flips, turns,
+  )
 }

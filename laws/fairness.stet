@@ -2,12 +2,10 @@
 // this is only here for its proofs.
 
 import ../teamdraft {
-  Pin, best_left, blend, drafted, fair_depth, has_items_left, in_force, is_pinned, unpinned,
-  without_repeats,
+  Pin, blend, drafted, fair_depth, has_items_left, in_force, unpinned, without_repeats,
 }
-import ./experiment { opens_with }
 import ./ownership
-import ./terms { mirrored, place_in_draft, turns_within }
+import ./terms { mirrored, turns_within }
 
 // At any limit, the opposite flips give each position that one ranking owned to the other. So with
 // fair coins, each is as likely to own it.
@@ -36,65 +34,6 @@ pub proof fn opposite_flips_exchange_the_owners<Item: Copy, Id: Key>(
   pickers_are_kept(rest_a, rest_b, identity, opposite, depth, turns)
   flips_never_shorten_the_list(a, b, identity, flips, opposite, limit, pin)
   flips_never_shorten_the_list(a, b, identity, opposite, flips, limit, pin)
-}
-
-// The rankings share an opening, and this is all of it.
-pub spec fn is_whole_opening<Item, Id: Key>(
-  opening: [Item],
-  a: [Item],
-  b: [Item],
-  identity: fn(Item) -> Id,
-) -> Bool {
-  opening.size > 0
-    and opens_with(a, opening, identity)
-    and opens_with(b, opening, identity)
-    and not (best_left(a, opening, identity) is some(from_a)
-      and best_left(b, opening, identity) is some(from_b)
-      and identity(from_a) == identity(from_b))
-}
-
-// The opening's flip shows `a`'s versions of it or `b`'s, and changes nothing else. So however
-// people react to a version, it tells nothing of who owns what they go on to choose.
-pub proof fn opening_flip_only_picks_versions<Item: Copy, Id: Key>(
-  a: [Item],
-  b: [Item],
-  identity: pure fn(Item) -> Id,
-  opening: [Item],
-  heads: [Bool],
-  tails: [Bool],
-  limit: Size,
-  pin: Pin<Item>?,
-) {
-  spec rest_a = unpinned(a, in_force(pin, limit), identity)
-  spec rest_b = unpinned(b, in_force(pin, limit), identity)
-
-  require is_whole_opening(opening, rest_a, rest_b, identity)
-  require heads.first() == true and tails.first() == false and heads[1..] == tails[1..]
-
-  claim (blend(a, b, identity, heads, limit, pin) succeeds)
-    == (blend(a, b, identity, tails, limit, pin) succeeds)
-  claim if blend(a, b, identity, heads, limit, pin) returns one
-      and blend(a, b, identity, tails, limit, pin) returns other {
-    other.owners == one.owners and every at in 0..one.items.size {
-      place = place_in_draft(at, limit, pin)
-      if place < opening.size and not is_pinned(one.items[at], in_force(pin, limit), identity) {
-        identical(one.items.get(at), best_left(rest_a, opening[..place], identity))
-          and identical(other.items.get(at), best_left(rest_b, opening[..place], identity))
-      } else {
-        identical(other.items[at], one.items[at])
-      }
-    }
-  }
-
-  drafts_differ_only_in_versions(
-    rest_a,
-    rest_b,
-    identity,
-    opening,
-    heads,
-    tails,
-    turns_within(limit, pin),
-  )
 }
 
 // The rest are steps toward those laws.
@@ -201,51 +140,5 @@ pub proof fn flips_never_shorten_the_list<Item: Copy, Id: Key>(
       and blend(a, b, identity, other_flips, limit, pin) returns other
       and other.items.size < limit {
     no_more_than(one.items, other.items, identity)
-  }
-}
-
-proof fn drafts_differ_only_in_versions<Item, Id: Key>(
-  a: [Item],
-  b: [Item],
-  identity: fn(Item) -> Id,
-  opening: [Item],
-  heads: [Bool],
-  tails: [Bool],
-  turns: Int,
-) {
-  require is_whole_opening(opening, a, b, identity) and turns >= 0
-  require heads.first() == true and tails.first() == false and heads[1..] == tails[1..]
-
-  claim (drafted(a, b, identity, heads, turns) succeeds)
-    == (drafted(a, b, identity, tails, turns) succeeds)
-  claim if drafted(a, b, identity, heads, turns) returns one
-      and drafted(a, b, identity, tails, turns) returns other {
-    other.owners == one.owners
-      and other.pickers == one.pickers
-      and other.items.size == one.items.size
-      and (if one.items.size > opening.size { one.pickers[opening.size] != :neither })
-      and every at in 0..one.items.size {
-        if at < opening.size {
-          identical(one.items.get(at), best_left(a, opening[..at], identity))
-            and identical(other.items.get(at), best_left(b, opening[..at], identity))
-        } else {
-          identical(other.items[at], one.items[at])
-        }
-      }
-  }
-
-  if turns > 0 {
-    drafts_differ_only_in_versions(a, b, identity, opening, heads, tails, turns - 1)
-    experiment.draft_starts_with_the_opening(a, b, opening, identity, heads, turns - 1)
-    experiment.draft_starts_with_the_opening(a, b, opening, identity, tails, turns - 1)
-    if drafted(a, b, identity, heads, turns - 1) returns one
-        and drafted(a, b, identity, tails, turns - 1) returns other {
-      ownership.versions_are_ignored(a, one.items, other.items, identity)
-      ownership.versions_are_ignored(b, one.items, other.items, identity)
-      if one.items.size <= opening.size {
-        ownership.versions_are_ignored(a, one.items, opening[..one.items.size], identity)
-        ownership.versions_are_ignored(b, one.items, opening[..one.items.size], identity)
-      }
-    }
   }
 }

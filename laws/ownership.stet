@@ -2,8 +2,7 @@
 // types that they're checked for.
 
 import ../teamdraft {
-  Owner, Pin, best_left, blend, drafted, fair_depth, has_items_left, in_force, is_among, is_pinned,
-  laid_out, unpinned,
+  Owner, Pin, best_left, blend, drafted, fair_depth, in_force, is_pinned, laid_out, unpinned,
 }
 import ./terms { may_own, mirrored, place_in_draft, turns_within }
 
@@ -25,39 +24,6 @@ pub proof fn swapping_mirrors_the_owners<Item: Copy, Id: Key>(
   }
 
   layouts_mirror(a, b, identity, flips, opposite, limit, pin)
-}
-
-pub spec fn open_alike<Item, Id: Key>(
-  a: [Item],
-  b: [Item],
-  identity: fn(Item) -> Id,
-  size: Int,
-) -> Bool {
-  0 <= size <= min(a.size, b.size) and every at in 0..size { identity(a[at]) == identity(b[at]) }
-}
-
-// However long the opening that the rankings share, neither owns an item of it.
-pub proof fn shared_opening_has_no_owner<Item: Copy, Id: Key>(
-  a: [Item],
-  b: [Item],
-  identity: pure fn(Item) -> Id,
-  size: Size,
-  flips: [Bool],
-  limit: Size,
-  pin: Pin<Item>?,
-) {
-  spec rest_a = unpinned(a, in_force(pin, limit), identity)
-  spec rest_b = unpinned(b, in_force(pin, limit), identity)
-
-  require open_alike(rest_a, rest_b, identity, size)
-
-  claim if blend(a, b, identity, flips, limit, pin) returns blended {
-    every at, item in blended.items {
-      if is_among(item, rest_a[..size], identity) { blended.owners[at] == :neither }
-    }
-  }
-
-  opening_comes_first(rest_a, rest_b, identity, size, flips, turns_within(limit, pin))
 }
 
 // An item that only one ranking offered is never credited to the other, or, above the fair depth,
@@ -138,48 +104,6 @@ pub proof fn counts_mirror(owners: [Owner]) {
   claim owners.map(mirrored).count_of(:a) == owners.count_of(:b)
   claim owners.map(mirrored).count_of(:b) == owners.count_of(:a)
   claim owners.map(mirrored).has(:neither) == owners.has(:neither)
-}
-
-proof fn opening_comes_first<Item, Id: Key>(
-  a: [Item],
-  b: [Item],
-  identity: fn(Item) -> Id,
-  size: Size,
-  flips: [Bool],
-  turns: Int,
-) {
-  require open_alike(a, b, identity, size)
-
-  claim if drafted(a, b, identity, flips, turns) returns draft {
-    draft.pickers.size == draft.items.size and every at, item in draft.items {
-      if is_among(item, a[..size], identity) or has_items_left(a[..size], draft.items, identity) {
-        draft.pickers[at] == :neither
-      }
-    }
-  }
-
-  if turns > 0 {
-    opening_comes_first(a, b, identity, size, flips, turns - 1)
-    if drafted(a, b, identity, flips, turns - 1) returns before {
-      agree_in_opening(a, b, identity, size, before.items)
-    }
-  }
-}
-
-proof fn agree_in_opening<Item, Id: Key>(
-  a: [Item],
-  b: [Item],
-  identity: fn(Item) -> Id,
-  size: Size,
-  shown: [Item],
-) {
-  require open_alike(a, b, identity, size)
-
-  claim if has_items_left(a[..size], shown, identity) {
-    best_left(a, shown, identity) is some(from_a)
-      and best_left(b, shown, identity) is some(from_b)
-      and identity(from_a) == identity(from_b)
-  }
 }
 
 pub proof fn picks_come_from_their_rankings<Item, Id: Key>(
