@@ -3,7 +3,6 @@
 // its own, to show that a user can build on `blend`'s. Users can't import this file.
 
 import ./laws/experiment
-import ./laws/fairness
 import ./laws/ownership
 import ./laws/pinning
 import ./laws/shared_opening { is_whole_opening }
@@ -115,7 +114,7 @@ proof fn cite_laws<Item: Copy, Id: Key>(
   rest_a = unpinned(a, in_force(pin, limit), identity)
   rest_b = unpinned(b, in_force(pin, limit), identity)
   opposite = flips.map(flip => not flip)
-  fairness.opposite_flips_exchange_the_owners(a, b, identity, flips, opposite, limit, pin)
+  ownership.opposite_flips_exchange_the_owners(a, b, identity, flips, opposite, limit, pin)
   if is_whole_opening(a, rest_a, rest_b, identity) {
     shared_opening.opening_flip_only_picks_versions(a, b, identity, a, [true], [false], limit, pin)
   }

@@ -1,10 +1,13 @@
-// Rules that span several calls. This file is only here for its proofs, and proved.stet names the
-// types that they're checked for.
+// Laws about which ranking owns each position of a blend.
 
 import ../teamdraft {
-  Owner, Pin, best_left, blend, drafted, fair_depth, in_force, is_pinned, laid_out, unpinned,
+  Owner, Pin, blend, drafted, fair_depth, has_items_left, in_force, is_pinned, laid_out, unpinned,
+  without_repeats,
 }
+import ./proofs/common
 import ./terms { may_own, mirrored, place_in_draft, turns_within }
+
+part proofs/ownership
 
 // Swapping the rankings and the flips gives the same list, with the owners mirrored.
 pub proof fn swapping_mirrors_the_owners<Item: Copy, Id: Key>(
@@ -50,15 +53,15 @@ pub proof fn owners_offered_their_items<Item: Copy, Id: Key>(
     }
   }
 
-  picks_come_from_their_rankings(rest_a, rest_b, identity, flips, turns_within(limit, pin))
+  common.picks_come_from_their_rankings(rest_a, rest_b, identity, flips, turns_within(limit, pin))
 }
 
-// The rest are steps toward those laws.
-
-pub proof fn layouts_mirror<Item, Id: Key>(
+// At any limit, the opposite flips give each position that one ranking owned to the other. So with
+// fair coins, each is as likely to own it.
+pub proof fn opposite_flips_exchange_the_owners<Item: Copy, Id: Key>(
   a: [Item],
   b: [Item],
-  identity: fn(Item) -> Id,
+  identity: pure fn(Item) -> Id,
   flips: [Bool],
   opposite: [Bool],
   limit: Size,
@@ -66,71 +69,18 @@ pub proof fn layouts_mirror<Item, Id: Key>(
 ) {
   require opposite == flips.map(flip => not flip)
 
-  claim if laid_out(a, b, identity, flips, limit, pin) returns page {
-    laid_out(b, a, identity, opposite, limit, pin) returns swapped
-      and identical(swapped.items, page.items)
-      and swapped.owners == page.owners.map(mirrored)
+  claim if blend(a, b, identity, flips, limit, pin) returns one
+      and blend(a, b, identity, opposite, limit, pin) returns other {
+    other.owners == one.owners.map(mirrored)
   }
 
   rest_a = unpinned(a, in_force(pin, limit), identity)
   rest_b = unpinned(b, in_force(pin, limit), identity)
-  drafts_mirror(rest_a, rest_b, identity, flips, opposite, turns_within(limit, pin))
-}
-
-pub proof fn drafts_mirror<Item, Id: Key>(
-  a: [Item],
-  b: [Item],
-  identity: fn(Item) -> Id,
-  flips: [Bool],
-  opposite: [Bool],
-  turns: Int,
-) {
-  require opposite == flips.map(flip => not flip)
-
-  claim if drafted(a, b, identity, flips, turns) returns draft {
-    drafted(b, a, identity, opposite, turns) returns swapped
-      and identical(swapped.items, draft.items)
-      and swapped.pickers == draft.pickers.map(mirrored)
-      and swapped.owners == draft.owners.map(mirrored)
-  }
-
-  if turns > 0 {
-    drafts_mirror(a, b, identity, flips, opposite, turns - 1)
-    if drafted(a, b, identity, flips, turns - 1) returns before { counts_mirror(before.pickers) }
-  }
-}
-
-pub proof fn counts_mirror(owners: [Owner]) {
-  claim owners.map(mirrored).count_of(:a) == owners.count_of(:b)
-  claim owners.map(mirrored).count_of(:b) == owners.count_of(:a)
-  claim owners.map(mirrored).has(:neither) == owners.has(:neither)
-}
-
-pub proof fn picks_come_from_their_rankings<Item, Id: Key>(
-  a: [Item],
-  b: [Item],
-  identity: fn(Item) -> Id,
-  flips: [Bool],
-  turns: Int,
-) {
-  claim if drafted(a, b, identity, flips, turns) returns draft {
-    draft.pickers.size == draft.items.size
-      and every at, item in draft.items { may_own(draft.pickers[at], item, a, b, identity) }
-  }
-
-  if turns > 0 {
-    picks_come_from_their_rankings(a, b, identity, flips, turns - 1)
-  }
-}
-
-pub proof fn versions_are_ignored<Item, Id: Key>(
-  ranking: [Item],
-  shown: [Item],
-  alike: [Item],
-  identity: fn(Item) -> Id,
-) {
-  require alike.size == shown.size
-  require every at in 0..shown.size { identity(shown[at]) == identity(alike[at]) }
-
-  claim identical(best_left(ranking, shown, identity), best_left(ranking, alike, identity))
+  turns = turns_within(limit, pin)
+  depth = min(turns, fair_depth(rest_a, rest_b, identity))
+  opposite_drafts_mirror(rest_a, rest_b, identity, flips, opposite, depth)
+  pickers_are_kept(rest_a, rest_b, identity, flips, depth, turns)
+  pickers_are_kept(rest_a, rest_b, identity, opposite, depth, turns)
+  common.flips_never_shorten_the_list(a, b, identity, flips, opposite, limit, pin)
+  common.flips_never_shorten_the_list(a, b, identity, opposite, flips, limit, pin)
 }

@@ -1,7 +1,7 @@
-// Shows that a pin can't sway a trial. Like laws.stet, this is only here for its proofs.
+// Laws that show that a pin can't sway a trial.
 
 import ../teamdraft { Pin, Trial, blend }
-import ./fairness
+import ./proofs/common
 
 // A pinned item is shown, and it's in the same place however the flips fall.
 pub proof fn flips_never_move_a_pin<Item: Copy, Id: Key>(
@@ -23,8 +23,8 @@ pub proof fn flips_never_move_a_pin<Item: Copy, Id: Key>(
       }
   }
 
-  fairness.flips_never_shorten_the_list(a, b, identity, flips, other_flips, limit, pin)
-  fairness.flips_never_shorten_the_list(a, b, identity, other_flips, flips, limit, pin)
+  common.flips_never_shorten_the_list(a, b, identity, flips, other_flips, limit, pin)
+  common.flips_never_shorten_the_list(a, b, identity, other_flips, flips, limit, pin)
 }
 
 // Whatever else was chosen, choosing a pinned item too is valid, and changes neither side's credit.

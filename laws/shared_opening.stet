@@ -3,7 +3,7 @@
 import ../teamdraft {
   Pin, best_left, blend, drafted, has_items_left, in_force, is_among, is_pinned, unpinned,
 }
-import ./ownership
+import ./proofs/common
 import ./terms { place_in_draft, turns_within }
 
 part proofs/shared_opening

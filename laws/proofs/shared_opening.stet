@@ -68,8 +68,8 @@ pub proof fn draft_starts_with_the_opening<Item, Id: Key>(
   if turns > 0 {
     draft_starts_with_the_opening(a, b, opening, identity, flips, turns - 1)
     if turns <= opening.size and drafted(a, b, identity, flips, turns - 1) returns before {
-      ownership.versions_are_ignored(a, before.items, opening[..turns - 1], identity)
-      ownership.versions_are_ignored(b, before.items, opening[..turns - 1], identity)
+      common.versions_are_ignored(a, before.items, opening[..turns - 1], identity)
+      common.versions_are_ignored(b, before.items, opening[..turns - 1], identity)
     }
   }
 }
@@ -110,11 +110,11 @@ proof fn drafts_differ_only_in_versions<Item, Id: Key>(
     draft_starts_with_the_opening(a, b, opening, identity, tails, turns - 1)
     if drafted(a, b, identity, heads, turns - 1) returns one
         and drafted(a, b, identity, tails, turns - 1) returns other {
-      ownership.versions_are_ignored(a, one.items, other.items, identity)
-      ownership.versions_are_ignored(b, one.items, other.items, identity)
+      common.versions_are_ignored(a, one.items, other.items, identity)
+      common.versions_are_ignored(b, one.items, other.items, identity)
       if one.items.size <= opening.size {
-        ownership.versions_are_ignored(a, one.items, opening[..one.items.size], identity)
-        ownership.versions_are_ignored(b, one.items, opening[..one.items.size], identity)
+        common.versions_are_ignored(a, one.items, opening[..one.items.size], identity)
+        common.versions_are_ignored(b, one.items, opening[..one.items.size], identity)
       }
     }
   }
