@@ -1,5 +1,5 @@
-// Follows the rules all the way from rankings and chosen positions to wins, losses and ties. Like
-// laws.stet, this is only here for its proofs.
+// Laws that follow any number of searches from their rankings and chosen positions to wins, losses
+// and ties.
 
 import ../teamdraft {
   Outcome, Owner, Pin, Tally, Trial, blend, in_force, laid_out, tally, unpinned,
@@ -7,6 +7,8 @@ import ../teamdraft {
 import ./ownership
 import ./shared_opening { opens_with }
 import ./terms { turns_within }
+
+part proofs/experiment
 
 // All that goes into one trial.
 pub data Search<Item> {
@@ -155,77 +157,4 @@ pub proof fn openings_alone_give_ties<Item: Copy, Id: Key>(
   prove every at, search in searches { (outcome_of(search, identity) else :tie) == :tie } by {
     opening_alone_gives_a_tie(search, openings[at], identity)
   }
-}
-
-// The rest are steps toward those laws.
-
-spec fn are_opposite(one: Outcome?, other: Outcome?) -> Bool {
-  (one is none) == (other is none)
-    and (one == :win) == (other == :loss)
-    and (one == :loss) == (other == :win)
-}
-
-proof fn outcomes_mirror<Item, Id: Key>(
-  search: Search<Item>,
-  swapped: Search<Item>,
-  identity: fn(Item) -> Id,
-) {
-  require is_swap_of(swapped, search)
-
-  claim are_opposite(outcome_of(search, identity), outcome_of(swapped, identity))
-
-  ownership.layouts_mirror(
-    search.a, search.b, identity, search.flips, swapped.flips, search.limit, search.pin,
-  )
-  ownership.layouts_mirror(
-    search.b, search.a, identity, swapped.flips, search.flips, search.limit, search.pin,
-  )
-}
-
-proof fn opening_never_changes_the_outcome<Item, Id: Key>(
-  search: Search<Item>,
-  other: Search<Item>,
-  opening: [Item],
-  identity: fn(Item) -> Id,
-) {
-  require shares(search, opening, identity)
-    and differ_within(search, other, opening_end(search, opening))
-
-  claim outcome_of(search, identity) == outcome_of(other, identity)
-
-  opening_is_unowned(search, opening, identity)
-}
-
-proof fn opening_alone_gives_a_tie<Item, Id: Key>(
-  search: Search<Item>,
-  opening: [Item],
-  identity: fn(Item) -> Id,
-) {
-  require shares(search, opening, identity)
-    and search.chosen.all(position => position < opening_end(search, opening))
-
-  claim (outcome_of(search, identity) else :tie) == :tie
-
-  opening_is_unowned(search, opening, identity)
-}
-
-proof fn opening_is_unowned<Item, Id: Key>(
-  search: Search<Item>,
-  opening: [Item],
-  identity: fn(Item) -> Id,
-) {
-  require shares(search, opening, identity)
-
-  claim if laid_out(
-    search.a, search.b, identity, search.flips, search.limit, search.pin,
-  ) returns page {
-    every at in 0..opening_end(search, opening) { page.owners.get(at) == :neither }
-  }
-
-  pin = in_force(search.pin, search.limit)
-  (rest_a, rest_b) = (unpinned(search.a, pin, identity), unpinned(search.b, pin, identity))
-  turns = turns_within(search.limit, search.pin)
-  shared_opening.draft_starts_with_the_opening(
-    rest_a, rest_b, opening, identity, search.flips, turns,
-  )
 }
