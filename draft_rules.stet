@@ -173,6 +173,24 @@ pub spec fn unpinned<Item, Id: Key>(
   if pin is none { ranking } else { ranking.filter(item => not is_pinned(item, pin, identity)) }
 }
 
+// What's left to draft once a pin is set aside: the rankings without its item, and the limit
+// without its position. An ignored pin takes nothing away.
+pub spec data WithoutPin<Item> { a: List<Item>, b: List<Item>, limit: Int }
+
+pub spec fn without_pin<Item, Id: Key>(
+  a: [Item],
+  b: [Item],
+  identity: fn(Item) -> Id,
+  limit: Int,
+  pin: Pin<Item>?,
+) -> WithoutPin<Item> {
+  WithoutPin {
+    a: unpinned(a, in_force(pin, limit), identity),
+    b: unpinned(b, in_force(pin, limit), identity),
+    limit: if in_force(pin, limit) is none { limit } else { limit - 1 },
+  }
+}
+
 pub spec fn inserted<T>(list: [T], at: Int, value: T) -> [T] {
   if 0 <= at <= list.size { list[..at] + [value] + list[at..] } else { list }
 }

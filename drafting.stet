@@ -60,8 +60,7 @@ pub fn blend<Item: Copy, Id: Key>(
   pin: Pin<Item>? = none,
 ) -> Blend<Item> fails OutOfFlips {
   spec expected = laid_out(a, b, identity, flips, limit, pin)
-  spec rest_a = unpinned(a, in_force(pin, limit), identity)
-  spec rest_b = unpinned(b, in_force(pin, limit), identity)
+  spec pinless = without_pin(a, b, identity, limit, pin)
 
   claim terminates
   claim succeeds == (expected succeeds)
@@ -85,8 +84,8 @@ pub fn blend<Item: Copy, Id: Key>(
   // The picks are balanced wherever a person stops reading, if both rankings had items left there.
   claim if succeeds {
     every n in 0..=result.items.size {
-      if has_items_left(rest_a, result.items[..n], identity)
-          and has_items_left(rest_b, result.items[..n], identity) {
+      if has_items_left(pinless.a, result.items[..n], identity)
+          and has_items_left(pinless.b, result.items[..n], identity) {
         is_balanced(expected.pickers[..n])
       }
     }
@@ -104,10 +103,10 @@ pub fn blend<Item: Copy, Id: Key>(
     var page = draft(a, b, identity, flips, limit - 1, pin)
     position = min(pinned.position, page.items.size)
     proof pin_keeps_the_balance(
-      rest_a,
-      rest_b,
+      pinless.a,
+      pinless.b,
       identity,
-      drafted(rest_a, rest_b, identity, flips, limit - 1),
+      drafted(pinless.a, pinless.b, identity, flips, limit - 1),
       position,
       pinned.item,
     )

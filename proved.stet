@@ -6,7 +6,7 @@ import ./laws/experiment
 import ./laws/ownership
 import ./laws/pinning
 import ./laws/shared_opening { is_whole_opening }
-import ./teamdraft { Blend, Pin, Trial, blend, in_force, laid_out, unpinned }
+import ./teamdraft { Blend, Pin, Trial, blend, laid_out, without_pin }
 
 // These laws aren't generic, so importing them is all that it takes to have them proved with the
 // rest.
@@ -111,11 +111,10 @@ proof fn cite_laws<Item: Copy, Id: Key>(
   limit: Size,
   pin: Pin<Item>?,
 ) {
-  rest_a = unpinned(a, in_force(pin, limit), identity)
-  rest_b = unpinned(b, in_force(pin, limit), identity)
+  pinless = without_pin(a, b, identity, limit, pin)
   opposite = flips.map(flip => not flip)
   ownership.opposite_flips_exchange_the_owners(a, b, identity, flips, opposite, limit, pin)
-  if is_whole_opening(a, rest_a, rest_b, identity) {
+  if is_whole_opening(a, pinless.a, pinless.b, identity) {
     shared_opening.opening_flip_only_picks_versions(a, b, identity, a, [true], [false], limit, pin)
   }
 

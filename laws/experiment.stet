@@ -2,11 +2,10 @@
 // and ties.
 
 import ../teamdraft {
-  Outcome, Owner, Pin, Tally, Trial, blend, in_force, laid_out, tally, unpinned,
+  Outcome, Owner, Pin, Tally, Trial, blend, in_force, laid_out, tally, without_pin,
 }
 import ./ownership
 import ./shared_opening { opens_with }
-import ./terms { turns_within }
 
 part proofs/experiment
 
@@ -97,9 +96,9 @@ pub spec fn shares<Item, Id: Key>(
   opening: [Item],
   identity: fn(Item) -> Id,
 ) -> Bool {
-  pin = in_force(search.pin, search.limit)
-  opens_with(unpinned(search.a, pin, identity), opening, identity)
-    and opens_with(unpinned(search.b, pin, identity), opening, identity)
+  pinless = without_pin(search.a, search.b, identity, search.limit, search.pin)
+  opens_with(pinless.a, opening, identity)
+    and opens_with(pinless.b, opening, identity)
     and opening_end(search, opening) <= search.limit
 }
 

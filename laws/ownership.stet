@@ -1,11 +1,11 @@
 // Laws about which ranking owns each position of a blend.
 
 import ../teamdraft {
-  Owner, Pin, blend, drafted, fair_depth, has_items_left, in_force, is_pinned, laid_out, unpinned,
-  without_repeats,
+  Owner, Pin, blend, drafted, fair_depth, has_items_left, in_force, is_pinned, laid_out,
+  without_pin, without_repeats,
 }
 import ./proofs/common
-import ./terms { may_own, mirrored, place_in_draft, turns_within }
+import ./terms { may_own, mirrored, place_in_draft }
 
 part proofs/ownership
 
@@ -39,13 +39,12 @@ pub proof fn owners_offered_their_items<Item: Copy, Id: Key>(
   limit: Size,
   pin: Pin<Item>?,
 ) {
-  spec rest_a = unpinned(a, in_force(pin, limit), identity)
-  spec rest_b = unpinned(b, in_force(pin, limit), identity)
+  spec pinless = without_pin(a, b, identity, limit, pin)
 
   claim if blend(a, b, identity, flips, limit, pin) returns blended {
     every at, item in blended.items {
       if not is_pinned(item, in_force(pin, limit), identity)
-          and place_in_draft(at, limit, pin) < fair_depth(rest_a, rest_b, identity) {
+          and place_in_draft(at, limit, pin) < fair_depth(pinless.a, pinless.b, identity) {
         may_own(blended.owners[at], item, a, b, identity)
       } else {
         blended.owners[at] == :neither
@@ -53,7 +52,7 @@ pub proof fn owners_offered_their_items<Item: Copy, Id: Key>(
     }
   }
 
-  common.picks_come_from_their_rankings(rest_a, rest_b, identity, flips, turns_within(limit, pin))
+  common.picks_come_from_their_rankings(pinless.a, pinless.b, identity, flips, pinless.limit)
 }
 
 // At any limit, the opposite flips give each position that one ranking owned to the other. So with
@@ -74,13 +73,12 @@ pub proof fn opposite_flips_exchange_the_owners<Item: Copy, Id: Key>(
     other.owners == one.owners.map(mirrored)
   }
 
-  rest_a = unpinned(a, in_force(pin, limit), identity)
-  rest_b = unpinned(b, in_force(pin, limit), identity)
-  turns = turns_within(limit, pin)
-  depth = min(turns, fair_depth(rest_a, rest_b, identity))
-  opposite_drafts_mirror(rest_a, rest_b, identity, flips, opposite, depth)
-  pickers_are_kept(rest_a, rest_b, identity, flips, depth, turns)
-  pickers_are_kept(rest_a, rest_b, identity, opposite, depth, turns)
+  pinless = without_pin(a, b, identity, limit, pin)
+  turns = pinless.limit
+  depth = min(turns, fair_depth(pinless.a, pinless.b, identity))
+  opposite_drafts_mirror(pinless.a, pinless.b, identity, flips, opposite, depth)
+  pickers_are_kept(pinless.a, pinless.b, identity, flips, depth, turns)
+  pickers_are_kept(pinless.a, pinless.b, identity, opposite, depth, turns)
   common.flips_never_shorten_the_list(a, b, identity, flips, opposite, limit, pin)
   common.flips_never_shorten_the_list(a, b, identity, opposite, flips, limit, pin)
 }

@@ -1,10 +1,10 @@
 // Laws about the items that both rankings start with.
 
 import ../teamdraft {
-  Pin, best_left, blend, drafted, has_items_left, in_force, is_among, is_pinned, unpinned,
+  Pin, best_left, blend, drafted, has_items_left, in_force, is_among, is_pinned, without_pin,
 }
 import ./proofs/common
-import ./terms { place_in_draft, turns_within }
+import ./terms { place_in_draft }
 
 part proofs/shared_opening
 
@@ -27,18 +27,17 @@ pub proof fn shared_opening_has_no_owner<Item: Copy, Id: Key>(
   limit: Size,
   pin: Pin<Item>?,
 ) {
-  spec rest_a = unpinned(a, in_force(pin, limit), identity)
-  spec rest_b = unpinned(b, in_force(pin, limit), identity)
+  spec pinless = without_pin(a, b, identity, limit, pin)
 
-  require open_alike(rest_a, rest_b, identity, size)
+  require open_alike(pinless.a, pinless.b, identity, size)
 
   claim if blend(a, b, identity, flips, limit, pin) returns blended {
     every at, item in blended.items {
-      if is_among(item, rest_a[..size], identity) { blended.owners[at] == :neither }
+      if is_among(item, pinless.a[..size], identity) { blended.owners[at] == :neither }
     }
   }
 
-  opening_comes_first(rest_a, rest_b, identity, size, flips, turns_within(limit, pin))
+  opening_comes_first(pinless.a, pinless.b, identity, size, flips, pinless.limit)
 }
 
 // The ranking starts with these items, in this order, once its repeats are passed over.
@@ -80,10 +79,9 @@ pub proof fn opening_flip_only_picks_versions<Item: Copy, Id: Key>(
   limit: Size,
   pin: Pin<Item>?,
 ) {
-  spec rest_a = unpinned(a, in_force(pin, limit), identity)
-  spec rest_b = unpinned(b, in_force(pin, limit), identity)
+  spec pinless = without_pin(a, b, identity, limit, pin)
 
-  require is_whole_opening(opening, rest_a, rest_b, identity)
+  require is_whole_opening(opening, pinless.a, pinless.b, identity)
   require heads.first() == true and tails.first() == false and heads[1..] == tails[1..]
 
   claim (blend(a, b, identity, heads, limit, pin) succeeds)
@@ -93,8 +91,8 @@ pub proof fn opening_flip_only_picks_versions<Item: Copy, Id: Key>(
     other.owners == one.owners and every at in 0..one.items.size {
       place = place_in_draft(at, limit, pin)
       if place < opening.size and not is_pinned(one.items[at], in_force(pin, limit), identity) {
-        identical(one.items.get(at), best_left(rest_a, opening[..place], identity))
-          and identical(other.items.get(at), best_left(rest_b, opening[..place], identity))
+        identical(one.items.get(at), best_left(pinless.a, opening[..place], identity))
+          and identical(other.items.get(at), best_left(pinless.b, opening[..place], identity))
       } else {
         identical(other.items[at], one.items[at])
       }
@@ -102,12 +100,6 @@ pub proof fn opening_flip_only_picks_versions<Item: Copy, Id: Key>(
   }
 
   drafts_differ_only_in_versions(
-    rest_a,
-    rest_b,
-    identity,
-    opening,
-    heads,
-    tails,
-    turns_within(limit, pin),
+    pinless.a, pinless.b, identity, opening, heads, tails, pinless.limit,
   )
 }

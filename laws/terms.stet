@@ -28,7 +28,3 @@ pub spec fn may_own<Item, Id: Key>(
 pub spec fn place_in_draft<Item>(at: Int, limit: Int, pin: Pin<Item>?) -> Int {
   if in_force(pin, limit) is some(pinned) and pinned.position < at { at - 1 } else { at }
 }
-
-pub spec fn turns_within<Item>(limit: Int, pin: Pin<Item>?) -> Int {
-  if in_force(pin, limit) is none { limit } else { limit - 1 }
-}

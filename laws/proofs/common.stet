@@ -1,9 +1,9 @@
 // Lemmas about the draft that the laws of several files rest on.
 
 import ../../teamdraft {
-  Pin, best_left, blend, drafted, has_items_left, has_no_repeats, in_force, unpinned,
+  Pin, best_left, blend, drafted, has_items_left, has_no_repeats, without_pin,
 }
-import ../terms { may_own, turns_within }
+import ../terms { may_own }
 
 pub proof fn versions_are_ignored<Item, Id: Key>(
   ranking: [Item],
@@ -48,9 +48,8 @@ pub proof fn flips_never_shorten_the_list<Item: Copy, Id: Key>(
     one.items.size <= other.items.size
   }
 
-  rest_a = unpinned(a, in_force(pin, limit), identity)
-  rest_b = unpinned(b, in_force(pin, limit), identity)
-  picks_come_from_their_rankings(rest_a, rest_b, identity, flips, turns_within(limit, pin))
+  pinless = without_pin(a, b, identity, limit, pin)
+  picks_come_from_their_rankings(pinless.a, pinless.b, identity, flips, pinless.limit)
   if blend(a, b, identity, flips, limit, pin) returns one
       and blend(a, b, identity, other_flips, limit, pin) returns other
       and other.items.size < limit {

@@ -65,10 +65,8 @@ proof fn opening_is_unowned<Item, Id: Key>(
     every at in 0..opening_end(search, opening) { page.owners.get(at) == :neither }
   }
 
-  pin = in_force(search.pin, search.limit)
-  (rest_a, rest_b) = (unpinned(search.a, pin, identity), unpinned(search.b, pin, identity))
-  turns = turns_within(search.limit, search.pin)
+  pinless = without_pin(search.a, search.b, identity, search.limit, search.pin)
   shared_opening.draft_starts_with_the_opening(
-    rest_a, rest_b, opening, identity, search.flips, turns,
+    pinless.a, pinless.b, opening, identity, search.flips, pinless.limit,
   )
 }

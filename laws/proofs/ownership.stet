@@ -19,9 +19,8 @@ pub proof fn layouts_mirror<Item, Id: Key>(
       and swapped.owners == page.owners.map(mirrored)
   }
 
-  rest_a = unpinned(a, in_force(pin, limit), identity)
-  rest_b = unpinned(b, in_force(pin, limit), identity)
-  drafts_mirror(rest_a, rest_b, identity, flips, opposite, turns_within(limit, pin))
+  pinless = without_pin(a, b, identity, limit, pin)
+  drafts_mirror(pinless.a, pinless.b, identity, flips, opposite, pinless.limit)
 }
 
 pub proof fn drafts_mirror<Item, Id: Key>(
