@@ -119,7 +119,7 @@ proof fn cite_laws<Item: Copy, Id: Key>(
   }
 
   ownership.swapping_mirrors_the_owners(a, b, identity, flips, opposite, limit, pin)
-  shared_opening.shared_opening_has_no_owner(a, b, identity, 0, flips, limit, pin)
+  shared_opening.shared_opening_has_no_owner(a, b, identity, [], flips, limit, pin)
   ownership.owners_offered_their_items(a, b, identity, flips, limit, pin)
   if pin is some(pinned) {
     trial = Trial { owners: [], chosen: [] }

@@ -5,7 +5,7 @@ import ../teamdraft {
   Outcome, Owner, Pin, Tally, Trial, blend, in_force, laid_out, tally, without_pin,
 }
 import ./ownership
-import ./shared_opening { opens_with }
+import ./shared_opening { is_shared_opening }
 
 part proofs/experiment
 
@@ -97,8 +97,7 @@ pub spec fn shares<Item, Id: Key>(
   identity: fn(Item) -> Id,
 ) -> Bool {
   pinless = without_pin(search.a, search.b, identity, search.limit, search.pin)
-  opens_with(pinless.a, opening, identity)
-    and opens_with(pinless.b, opening, identity)
+  is_shared_opening(opening, pinless.a, pinless.b, identity)
     and opening_end(search, opening) <= search.limit
 }
 

@@ -1,44 +1,10 @@
 // Laws about the items that both rankings start with.
 
-import ../teamdraft {
-  Pin, best_left, blend, drafted, has_items_left, in_force, is_among, is_pinned, without_pin,
-}
+import ../teamdraft { Pin, best_left, blend, drafted, in_force, is_among, is_pinned, without_pin }
 import ./proofs/common
 import ./terms { place_in_draft }
 
 part proofs/shared_opening
-
-pub spec fn open_alike<Item, Id: Key>(
-  a: [Item],
-  b: [Item],
-  identity: fn(Item) -> Id,
-  size: Int,
-) -> Bool {
-  0 <= size <= min(a.size, b.size) and every at in 0..size { identity(a[at]) == identity(b[at]) }
-}
-
-// However long the opening that the rankings share, neither owns an item of it.
-pub proof fn shared_opening_has_no_owner<Item: Copy, Id: Key>(
-  a: [Item],
-  b: [Item],
-  identity: pure fn(Item) -> Id,
-  size: Size,
-  flips: [Bool],
-  limit: Size,
-  pin: Pin<Item>?,
-) {
-  spec pinless = without_pin(a, b, identity, limit, pin)
-
-  require open_alike(pinless.a, pinless.b, identity, size)
-
-  claim if blend(a, b, identity, flips, limit, pin) returns blended {
-    every at, item in blended.items {
-      if is_among(item, pinless.a[..size], identity) { blended.owners[at] == :neither }
-    }
-  }
-
-  opening_comes_first(pinless.a, pinless.b, identity, size, flips, pinless.limit)
-}
 
 // The ranking starts with these items, in this order, once its repeats are passed over.
 pub spec fn opens_with<Item, Id: Key>(
@@ -52,6 +18,39 @@ pub spec fn opens_with<Item, Id: Key>(
   }
 }
 
+// Both rankings start with these items, and may agree for longer still.
+pub spec fn is_shared_opening<Item, Id: Key>(
+  opening: [Item],
+  a: [Item],
+  b: [Item],
+  identity: fn(Item) -> Id,
+) -> Bool {
+  opens_with(a, opening, identity) and opens_with(b, opening, identity)
+}
+
+// However long the opening that the rankings share, neither owns an item of it.
+pub proof fn shared_opening_has_no_owner<Item: Copy, Id: Key>(
+  a: [Item],
+  b: [Item],
+  identity: pure fn(Item) -> Id,
+  opening: [Item],
+  flips: [Bool],
+  limit: Size,
+  pin: Pin<Item>?,
+) {
+  spec pinless = without_pin(a, b, identity, limit, pin)
+
+  require is_shared_opening(opening, pinless.a, pinless.b, identity)
+
+  claim if blend(a, b, identity, flips, limit, pin) returns blended {
+    every at, item in blended.items {
+      if is_among(item, opening, identity) { blended.owners[at] == :neither }
+    }
+  }
+
+  draft_starts_with_the_opening(pinless.a, pinless.b, opening, identity, flips, pinless.limit)
+}
+
 // The rankings share an opening, and this is all of it.
 pub spec fn is_whole_opening<Item, Id: Key>(
   opening: [Item],
@@ -60,8 +59,7 @@ pub spec fn is_whole_opening<Item, Id: Key>(
   identity: fn(Item) -> Id,
 ) -> Bool {
   opening.size > 0
-    and opens_with(a, opening, identity)
-    and opens_with(b, opening, identity)
+    and is_shared_opening(opening, a, b, identity)
     and not (best_left(a, opening, identity) is some(from_a)
       and best_left(b, opening, identity) is some(from_b)
       and identity(from_a) == identity(from_b))

@@ -2,48 +2,6 @@
 
 part of shared_opening
 
-proof fn opening_comes_first<Item, Id: Key>(
-  a: [Item],
-  b: [Item],
-  identity: fn(Item) -> Id,
-  size: Size,
-  flips: [Bool],
-  turns: Int,
-) {
-  require open_alike(a, b, identity, size)
-
-  claim if drafted(a, b, identity, flips, turns) returns draft {
-    draft.pickers.size == draft.items.size and every at, item in draft.items {
-      if is_among(item, a[..size], identity) or has_items_left(a[..size], draft.items, identity) {
-        draft.pickers[at] == :neither
-      }
-    }
-  }
-
-  if turns > 0 {
-    opening_comes_first(a, b, identity, size, flips, turns - 1)
-    if drafted(a, b, identity, flips, turns - 1) returns before {
-      agree_in_opening(a, b, identity, size, before.items)
-    }
-  }
-}
-
-proof fn agree_in_opening<Item, Id: Key>(
-  a: [Item],
-  b: [Item],
-  identity: fn(Item) -> Id,
-  size: Size,
-  shown: [Item],
-) {
-  require open_alike(a, b, identity, size)
-
-  claim if has_items_left(a[..size], shown, identity) {
-    best_left(a, shown, identity) is some(from_a)
-      and best_left(b, shown, identity) is some(from_b)
-      and identity(from_a) == identity(from_b)
-  }
-}
-
 pub proof fn draft_starts_with_the_opening<Item, Id: Key>(
   a: [Item],
   b: [Item],
@@ -52,7 +10,7 @@ pub proof fn draft_starts_with_the_opening<Item, Id: Key>(
   flips: [Bool],
   turns: Int,
 ) {
-  require opens_with(a, opening, identity) and opens_with(b, opening, identity) and turns >= 0
+  require is_shared_opening(opening, a, b, identity) and turns >= 0
 
   claim if drafted(a, b, identity, flips, turns) returns draft {
     draft.owners.size == draft.items.size
