@@ -27,6 +27,21 @@ pub spec fn is_balanced(pickers: [Owner]) -> Bool {
   -1 <= pickers.count_of(:a) - pickers.count_of(:b) <= 1
 }
 
+// The picks are balanced wherever a person stops reading, if both rankings had items left there.
+pub spec fn is_balanced_throughout<Item, Id: Key>(
+  a: [Item],
+  b: [Item],
+  identity: fn(Item) -> Id,
+  items: [Item],
+  pickers: [Owner],
+) -> Bool {
+  pickers.size == items.size and every n in 0..=items.size {
+    if has_items_left(a, items[..n], identity) and has_items_left(b, items[..n], identity) {
+      is_balanced(pickers[..n])
+    }
+  }
+}
+
 pub spec fn without_repeats<Item, Id: Key>(ranking: [Item], identity: fn(Item) -> Id) -> [Item] {
   claim has_no_repeats(result, identity)
   claim every item in result { is_among(item, ranking, identity) }

@@ -81,14 +81,8 @@ pub fn blend<Item: Copy, Id: Key>(
     not has_items_left(a, result.items, identity) and not has_items_left(b, result.items, identity)
   }
 
-  // The picks are balanced wherever a person stops reading, if both rankings had items left there.
   claim if succeeds {
-    every n in 0..=result.items.size {
-      if has_items_left(pinless.a, result.items[..n], identity)
-          and has_items_left(pinless.b, result.items[..n], identity) {
-        is_balanced(expected.pickers[..n])
-      }
-    }
+    is_balanced_throughout(pinless.a, pinless.b, identity, result.items, expected.pickers)
   }
 
   // A pinned item is at its position, or last in a shorter list, and has no owner.
@@ -157,12 +151,7 @@ fn draft<Item: Copy, Id: Key>(
   }
 
   claim if succeeds {
-    every n in 0..=result.items.size {
-      if has_items_left(rest_a, result.items[..n], identity)
-          and has_items_left(rest_b, result.items[..n], identity) {
-        is_balanced(expected.pickers[..n])
-      }
-    }
+    is_balanced_throughout(rest_a, rest_b, identity, result.items, expected.pickers)
   }
 
   depth = fair_depth_within(a, b, identity, limit, pin)
@@ -191,12 +180,7 @@ fn draft<Item: Copy, Id: Key>(
     invariant has_opening == pickers.has(:neither)
     invariant picks_a + Int(has_opening) <= next_a and picks_b + Int(has_opening) <= next_b
     invariant picks_a + picks_b + Int(has_opening) <= items.size
-    invariant every n in 0..=items.size {
-      if has_items_left(rest_a, items[..n], identity)
-          and has_items_left(rest_b, items[..n], identity) {
-        is_balanced(pickers[..n])
-      }
-    }
+    invariant is_balanced_throughout(rest_a, rest_b, identity, items, pickers)
 
     next_a = skip_shown(a, next_a, identity, shown)
     next_b = skip_shown(b, next_b, identity, shown)

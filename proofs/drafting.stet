@@ -80,20 +80,6 @@ proof fn no_fewer_than_a_prefix<Item, Id: Key>(
   }
 }
 
-spec fn is_balanced_throughout<Item, Id: Key>(
-  a: [Item],
-  b: [Item],
-  identity: fn(Item) -> Id,
-  items: [Item],
-  pickers: [Owner],
-) -> Bool {
-  pickers.size == items.size and every n in 0..=items.size {
-    if has_items_left(a, items[..n], identity) and has_items_left(b, items[..n], identity) {
-      is_balanced(pickers[..n])
-    }
-  }
-}
-
 proof fn pin_keeps_the_balance<Item, Id: Key>(
   a: [Item],
   b: [Item],
