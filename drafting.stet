@@ -94,7 +94,7 @@ pub fn blend<Item: Copy, Id: Key>(
   }
 
   if pin is some(pinned) and (pinned.position < limit or limit == Size.largest()) {
-    var page = draft(a, b, identity, flips, limit - 1, pin)
+    var page = draft(a, b, identity, flips, limit - 1, some(identity(pinned.item)))
     position = min(pinned.position, page.items.size)
     proof pin_keeps_the_balance(
       pinless.a,
@@ -120,13 +120,13 @@ fn draft<Item: Copy, Id: Key>(
   identity: pure fn(Item) -> Id,
   flips: [Bool],
   limit: Size,
-  pin: Pin<Item>?,
+  pinned_id: Id?,
 ) -> Blend<Item> fails OutOfFlips {
   from a, b
 
-  spec rest_a = unpinned(a, pin, identity)
-  spec rest_b = unpinned(b, pin, identity)
-  spec expected = drafted(rest_a, rest_b, identity, flips, limit)
+  spec pinless_a = without_id(a, pinned_id, identity)
+  spec pinless_b = without_id(b, pinned_id, identity)
+  spec expected = drafted(pinless_a, pinless_b, identity, flips, limit)
 
   claim terminates
   claim succeeds == (expected succeeds)
@@ -142,56 +142,55 @@ fn draft<Item: Copy, Id: Key>(
 
   claim if succeeds { has_no_repeats(result.items, identity) }
   claim if succeeds {
-    every item in result.items { not is_pinned(item, pin, identity) }
+    every item in result.items { identity(item) != pinned_id }
   }
 
   claim if succeeds and result.items.size < limit {
-    not has_items_left(rest_a, result.items, identity)
-      and not has_items_left(rest_b, result.items, identity)
+    not has_items_left(pinless_a, result.items, identity)
+      and not has_items_left(pinless_b, result.items, identity)
   }
 
   claim if succeeds {
-    is_balanced_throughout(rest_a, rest_b, identity, result.items, expected.pickers)
+    is_balanced_throughout(pinless_a, pinless_b, identity, result.items, expected.pickers)
   }
 
-  depth = fair_depth_within(a, b, identity, limit, pin)
+  depth = fair_depth_within(a, b, identity, limit, pinned_id)
   spec var pickers = List<Owner>()
   var items = List<Item>(), owners = List<Owner>(), shown = Set<Id>()
   var next_a: Size = 0, next_b: Size = 0, picks_a: Size = 0, picks_b: Size = 0
   var has_opening = false
-  if pin is some(pinned) { shown.put(identity(pinned.item)) }
   while items.size < limit {
-    invariant drafted(rest_a, rest_b, identity, flips, items.size) returns so_far
+    invariant drafted(pinless_a, pinless_b, identity, flips, items.size) returns so_far
       and identical(items, so_far.items)
       and pickers == so_far.pickers
       and owners == so_far.owners
     invariant owners.size == items.size and pickers.size == items.size and items.size <= limit
     invariant every id: Id {
-      shown.has(id)
-        == ((pin is some(pinned) and identity(pinned.item) == id)
-          or any item in items { identity(item) == id })
+      shown.has(id) == any item in items { identity(item) == id }
     }
 
     invariant has_no_repeats(items, identity)
-    invariant every item in items { not is_pinned(item, pin, identity) }
-    invariant next_a <= a.size and every at in 0..next_a { is_taken(a[at], items, pin, identity) }
-    invariant next_b <= b.size and every at in 0..next_b { is_taken(b[at], items, pin, identity) }
+    invariant every item in items { identity(item) != pinned_id }
+    invariant next_a <= a.size
+      and every at in 0..next_a { is_taken(a[at], items, pinned_id, identity) }
+    invariant next_b <= b.size
+      and every at in 0..next_b { is_taken(b[at], items, pinned_id, identity) }
     invariant picks_a == pickers.count_of(:a) and picks_b == pickers.count_of(:b)
     invariant has_opening == pickers.has(:neither)
     invariant picks_a + Int(has_opening) <= next_a and picks_b + Int(has_opening) <= next_b
     invariant picks_a + picks_b + Int(has_opening) <= items.size
-    invariant is_balanced_throughout(rest_a, rest_b, identity, items, pickers)
+    invariant is_balanced_throughout(pinless_a, pinless_b, identity, items, pickers)
 
-    next_a = skip_shown(a, next_a, identity, shown)
-    next_b = skip_shown(b, next_b, identity, shown)
+    next_a = skip_taken(a, next_a, identity, shown, pinned_id)
+    next_b = skip_taken(b, next_b, identity, shown, pinned_id)
     a_has_more = next_a < a.size
     b_has_more = next_b < b.size
-    prove every at in 0..next_a { is_taken(a[at], items, pin, identity) }
-    prove every at in 0..next_b { is_taken(b[at], items, pin, identity) }
+    prove every at in 0..next_a { is_taken(a[at], items, pinned_id, identity) }
+    prove every at in 0..next_b { is_taken(b[at], items, pinned_id, identity) }
     prove if a_has_more { not shown.has(identity(a[next_a])) }
     prove if b_has_more { not shown.has(identity(b[next_b])) }
-    proof first_unshown_is_best(a, items, next_a, pin, identity)
-    proof first_unshown_is_best(b, items, next_b, pin, identity)
+    proof first_unshown_is_best(a, items, next_a, pinned_id, identity)
+    proof first_unshown_is_best(b, items, next_b, pinned_id, identity)
     if not a_has_more and not b_has_more { break }
 
     prove (picks_a == 0 and picks_b == 0) == pickers.all(picker => picker == :neither)
@@ -201,7 +200,7 @@ fn draft<Item: Copy, Id: Key>(
       and b_has_more
       and identity(a[next_a]) == identity(b[next_b])
 
-    proof stays_ended(rest_a, rest_b, identity, flips, items.size + 1, limit)
+    proof stays_ended(pinless_a, pinless_b, identity, flips, items.size + 1, limit)
     is_from_a = if is_shared {
       flip_at(0, flips)
     } else if a_has_more and b_has_more {
@@ -237,25 +236,26 @@ fn fair_depth_within<Item, Id: Key>(
   b: [Item],
   identity: pure fn(Item) -> Id,
   limit: Size,
-  pin: Pin<Item>?,
+  pinned_id: Id?,
 ) -> Size {
-  claim result
-    == min(fair_depth(unpinned(a, pin, identity), unpinned(b, pin, identity), identity), limit)
+  claim result == min(
+    fair_depth(without_id(a, pinned_id, identity), without_id(b, pinned_id, identity), identity),
+    limit,
+  )
 
-  pinned_id = if pin is some(pinned) { some(identity(pinned.item)) } else { none }
   var seen_a = Set<Id>(), seen_b = Set<Id>(), next_a: Size = 0, next_b: Size = 0
   loop {
     decreases (a.size - next_a) + (b.size - next_b)
-    invariant has_seen(seen_a, a, next_a, pin, identity)
-      and has_seen(seen_b, b, next_b, pin, identity)
+    invariant has_seen(seen_a, a, next_a, pinned_id, identity)
+      and has_seen(seen_b, b, next_b, pinned_id, identity)
     invariant min(seen_a.size, seen_b.size) <= limit
 
     depth = min(seen_a.size, seen_b.size)
     needs_a = seen_a.size == depth
     needs_b = seen_b.size == depth
     if depth == limit or (needs_a and next_a == a.size) or (needs_b and next_b == b.size) {
-      proof no_fewer_than_a_prefix(a, next_a, pin, identity)
-      proof no_fewer_than_a_prefix(b, next_b, pin, identity)
+      proof no_fewer_than_a_prefix(a, next_a, pinned_id, identity)
+      proof no_fewer_than_a_prefix(b, next_b, pinned_id, identity)
       return depth
     }
 
@@ -273,18 +273,27 @@ fn fair_depth_within<Item, Id: Key>(
   }
 }
 
-// Returns the first position from `start` on whose item isn't shown, or else the ranking's size.
-fn skip_shown<Item, Id: Key>(
+// Returns the first position from `start` on whose item is neither pinned nor shown, or else the
+// ranking's size.
+fn skip_taken<Item, Id: Key>(
   ranking: [Item],
   start: Size,
   identity: pure fn(Item) -> Id,
   shown: Set<Id>,
+  pinned_id: Id?,
 ) -> Size {
   claim start <= result <= max(start, ranking.size)
-  claim every at in start..result { shown.has(identity(ranking[at])) }
+  claim every at in start..result {
+    identity(ranking[at]) == pinned_id or shown.has(identity(ranking[at]))
+  }
 
   var at = start
-  while at < ranking.size and shown.has(identity(ranking[at])) { at += 1 }
+  while at < ranking.size {
+    id = identity(ranking[at])
+    if id != pinned_id and not shown.has(id) { break }
+    at += 1
+  }
+
   at
 }
 

@@ -26,27 +26,39 @@ proof fn stays_ended<Item, Id: Key>(
   if turns < more { stays_ended(a, b, identity, flips, turns, more - 1) }
 }
 
+// This is `unpinned`, for the code that knows only the pinned item's identity.
+spec fn without_id<Item, Id: Key>(
+  ranking: [Item],
+  pinned_id: Id?,
+  identity: fn(Item) -> Id,
+) -> [Item] {
+  if pinned_id is none { ranking } else { ranking.filter(item => identity(item) != pinned_id) }
+}
+
 spec fn is_taken<Item, Id: Key>(
   item: Item,
   shown: [Item],
-  pin: Pin<Item>?,
+  pinned_id: Id?,
   identity: fn(Item) -> Id,
 ) -> Bool {
-  is_among(item, shown, identity) or is_pinned(item, pin, identity)
+  is_among(item, shown, identity) or identity(item) == pinned_id
 }
 
 proof fn first_unshown_is_best<Item, Id: Key>(
   ranking: [Item],
   shown: [Item],
   next: Int,
-  pin: Pin<Item>?,
+  pinned_id: Id?,
   identity: fn(Item) -> Id,
 ) {
   require 0 <= next <= ranking.size
-    and every at in 0..next { is_taken(ranking[at], shown, pin, identity) }
-  require next == ranking.size or not is_taken(ranking[next], shown, pin, identity)
+    and every at in 0..next { is_taken(ranking[at], shown, pinned_id, identity) }
+  require next == ranking.size or not is_taken(ranking[next], shown, pinned_id, identity)
 
-  claim identical(best_left(unpinned(ranking, pin, identity), shown, identity), ranking.get(next))
+  claim identical(
+    best_left(without_id(ranking, pinned_id, identity), shown, identity),
+    ranking.get(next),
+  )
 }
 
 // The set holds just the identities of the ranking's first `size` items, apart from a pinned one.
@@ -54,29 +66,31 @@ spec fn has_seen<Item, Id: Key>(
   seen: Set<Id>,
   ranking: [Item],
   size: Int,
-  pin: Pin<Item>?,
+  pinned_id: Id?,
   identity: fn(Item) -> Id,
 ) -> Bool {
   0 <= size <= ranking.size
-    and seen.size == without_repeats(unpinned(ranking[..size], pin, identity), identity).size
+    and seen.size
+      == without_repeats(without_id(ranking[..size], pinned_id, identity), identity).size
     and every id: Id {
-      seen.has(id) == any item in unpinned(ranking[..size], pin, identity) { identity(item) == id }
+      seen.has(id)
+        == any item in without_id(ranking[..size], pinned_id, identity) { identity(item) == id }
     }
 }
 
 proof fn no_fewer_than_a_prefix<Item, Id: Key>(
   ranking: [Item],
   size: Int,
-  pin: Pin<Item>?,
+  pinned_id: Id?,
   identity: fn(Item) -> Id,
 ) {
   require 0 <= size <= ranking.size
 
-  claim without_repeats(unpinned(ranking[..size], pin, identity), identity).size
-    <= without_repeats(unpinned(ranking, pin, identity), identity).size
+  claim without_repeats(without_id(ranking[..size], pinned_id, identity), identity).size
+    <= without_repeats(without_id(ranking, pinned_id, identity), identity).size
 
   if size < ranking.size {
-    no_fewer_than_a_prefix(ranking[..ranking.size - 1], size, pin, identity)
+    no_fewer_than_a_prefix(ranking[..ranking.size - 1], size, pinned_id, identity)
   }
 }
 

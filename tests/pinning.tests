@@ -115,6 +115,14 @@ test "a pinned item is matched by identity, and the pin's version is shown" {
   expect blend(a, b, hit => hit.0, [true], pin: pin).items == [a[1], pin.item, b[1]]
 }
 
+test "an identity of none is like any other, and isn't taken for the lack of a pin" {
+  (a, b) = ([-1, 1], [2, -2])
+  expect blend(a, b, n => Size.of(n), [true, true]).items == [-1, 2, 1]
+
+  pin = Pin { item: -3, position: 1 }
+  expect blend(a, b, n => Size.of(n), [true], pin: pin).items == [1, -3, 2]
+}
+
 test "a pinned item may be borrowed text" {
   words = "tea mug pot".words().list()
   pin = Pin { item: words[1], position: 0 }
