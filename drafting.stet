@@ -93,6 +93,9 @@ pub fn blend<Item: Copy, Id: Key>(
       }
   }
 
+  proof turns_add_new_items(pinless.a, pinless.b, identity, flips, pinless.limit)
+  proof drafts_are_balanced(pinless.a, pinless.b, identity, flips, pinless.limit)
+  proof few_flips_are_enough(pinless.a, pinless.b, identity, flips, pinless.limit)
   if pin is some(pinned) and (pinned.position < limit or limit == Size.largest()) {
     var page = draft(a, b, identity, flips, limit - 1, some(identity(pinned.item)))
     position = min(pinned.position, page.items.size)
@@ -100,7 +103,7 @@ pub fn blend<Item: Copy, Id: Key>(
       pinless.a,
       pinless.b,
       identity,
-      drafted(pinless.a, pinless.b, identity, flips, limit - 1),
+      drafted(pinless.a, pinless.b, identity, flips, pinless.limit),
       position,
       pinned.item,
     )
@@ -134,98 +137,87 @@ fn draft<Item: Copy, Id: Key>(
     identical(result.items, expected.items) and result.owners == expected.owners
   }
 
-  claim if flips.size >= flips_needed(a.size, b.size, limit) { succeeds }
   claim if fails OutOfFlips(problem) { problem.given == flips.size }
-  claim if succeeds {
-    result.owners.size == result.items.size and result.items.size <= limit
-  }
-
-  claim if succeeds { has_no_repeats(result.items, identity) }
-  claim if succeeds {
-    every item in result.items { identity(item) != pinned_id }
-  }
-
-  claim if succeeds and result.items.size < limit {
-    not has_items_left(pinless_a, result.items, identity)
-      and not has_items_left(pinless_b, result.items, identity)
-  }
-
-  claim if succeeds {
-    is_balanced_throughout(pinless_a, pinless_b, identity, result.items, expected.pickers)
-  }
+  claim if succeeds { result.owners.size == result.items.size }
 
   depth = fair_depth_within(a, b, identity, limit, pinned_id)
-  spec var pickers = List<Owner>()
   var items = List<Item>(), owners = List<Owner>(), shown = Set<Id>()
-  var next_a: Size = 0, next_b: Size = 0, picks_a: Size = 0, picks_b: Size = 0
-  var has_opening = false
+  var next_a: Size = 0, next_b: Size = 0, picks = Picks {}
+  shown.reserve(depth)  // The list is at least this long.
   while items.size < limit {
+    // The laws that compare two blends need this, to know that both calls return.
+    decreases limit - items.size
     invariant drafted(pinless_a, pinless_b, identity, flips, items.size) returns so_far
       and identical(items, so_far.items)
-      and pickers == so_far.pickers
       and owners == so_far.owners
-    invariant owners.size == items.size and pickers.size == items.size and items.size <= limit
-    invariant every id: Id {
-      shown.has(id) == any item in items { identity(item) == id }
-    }
+      and picks.is_count_of(so_far.pickers)
+    invariant items.size <= limit and has_just_the_ids_of(shown, items, identity)
+    invariant is_taken_up_to(a, next_a, items, pinned_id, identity)
+    invariant is_taken_up_to(b, next_b, items, pinned_id, identity)
 
-    invariant has_no_repeats(items, identity)
-    invariant every item in items { identity(item) != pinned_id }
-    invariant next_a <= a.size
-      and every at in 0..next_a { is_taken(a[at], items, pinned_id, identity) }
-    invariant next_b <= b.size
-      and every at in 0..next_b { is_taken(b[at], items, pinned_id, identity) }
-    invariant picks_a == pickers.count_of(:a) and picks_b == pickers.count_of(:b)
-    invariant has_opening == pickers.has(:neither)
-    invariant picks_a + Int(has_opening) <= next_a and picks_b + Int(has_opening) <= next_b
-    invariant picks_a + picks_b + Int(has_opening) <= items.size
-    invariant is_balanced_throughout(pinless_a, pinless_b, identity, items, pickers)
-
+    // Find each ranking's best item that's left.
     next_a = skip_taken(a, next_a, identity, shown, pinned_id)
     next_b = skip_taken(b, next_b, identity, shown, pinned_id)
-    a_has_more = next_a < a.size
-    b_has_more = next_b < b.size
-    prove every at in 0..next_a { is_taken(a[at], items, pinned_id, identity) }
-    prove every at in 0..next_b { is_taken(b[at], items, pinned_id, identity) }
-    prove if a_has_more { not shown.has(identity(a[next_a])) }
-    prove if b_has_more { not shown.has(identity(b[next_b])) }
     proof first_unshown_is_best(a, items, next_a, pinned_id, identity)
     proof first_unshown_is_best(b, items, next_b, pinned_id, identity)
-    if not a_has_more and not b_has_more { break }
+    if next_a == a.size and next_b == b.size { break }
 
-    prove (picks_a == 0 and picks_b == 0) == pickers.all(picker => picker == :neither)
-    is_shared = picks_a == 0
-      and picks_b == 0
-      and a_has_more
-      and b_has_more
-      and identity(a[next_a]) == identity(b[next_b])
-
+    // Take one of them. In the opening, both rankings move on.
     proof stays_ended(pinless_a, pinless_b, identity, flips, items.size + 1, limit)
-    is_from_a = if is_shared {
-      flip_at(0, flips)
-    } else if a_has_more and b_has_more {
-      is_turn_of_a(picks_a, picks_b, has_opening, flips)
-    } else {
-      a_has_more
-    }
+    turn = next_turn(a[next_a..], b[next_b..], identity, picks, flips)
+    item = if turn.is_from_a { a[next_a] } else { b[next_b] }
+    if turn.picker != :b { next_a += 1 }
+    if turn.picker != :a { next_b += 1 }
+    picks.add(turn.picker)
 
-    item = if is_from_a { a[next_a] } else { b[next_b] }
-    if is_from_a or is_shared { next_a += 1 }
-    if not is_from_a or is_shared { next_b += 1 }
-    picker: Owner = if is_shared { :neither } else if is_from_a { :a } else { :b }
-    match picker {
-      :a => picks_a += 1
-      :b => picks_b += 1
-      :neither => has_opening = true
-    }
-
-    spec pickers += [picker]
-    owners.push(if items.size < depth { picker } else { :neither })
+    // Show it. Its picker owns it only down to the fair depth.
+    owners.push(if items.size < depth { turn.picker } else { :neither })
     shown.put(identity(item))
     items.push(item)
   }
 
   Blend { items, owners }
+}
+
+// How many items each ranking has picked, and whether a shared opening came before them.
+data Picks { a: Size = 0, b: Size = 0, has_opening: Bool = false }
+
+inline fn Picks.add(edit self, picker: Owner) {
+  match picker {
+    :a => @a += 1
+    :b => @b += 1
+    :neither => @has_opening = true
+  }
+}
+
+// In the shared opening, neither ranking is the picker, but the item's version is still one's.
+data Turn { picker: Owner, is_from_a: Bool }
+
+// Says who adds the next item. Each ranking starts at its best item that's left, or else is empty.
+inline fn next_turn<Item, Id: Key>(
+  a: [Item],
+  b: [Item],
+  identity: pure fn(Item) -> Id,
+  picks: Picks,
+  flips: [Bool],
+) -> Turn {
+  both_have_more = a.size > 0 and b.size > 0
+  if both_have_more and picks.a == 0 and picks.b == 0 and identity(a[0]) == identity(b[0]) {
+    return Turn { picker: :neither, is_from_a: flip_at(0, flips) }
+  }
+
+  is_from_a = if both_have_more { is_turn_of_a(picks, flips) } else { a.size > 0 }
+  Turn { picker: if is_from_a { :a } else { :b }, is_from_a }
+}
+
+// The ranking that's behind finishes the round. If they're level, the next flip starts a new one.
+fn is_turn_of_a(picks: Picks, flips: [Bool]) -> Bool {
+  if picks.a != picks.b { return picks.a < picks.b }
+  flip_at(picks.a + Int(picks.has_opening), flips)
+}
+
+fn flip_at(index: Int, flips: [Bool]) -> Bool {
+  flips.get(index) else fail OutOfFlips { given: flips.size }
 }
 
 // Returns the fair depth of the items that aren't pinned, or `limit` if that's smaller. It doesn't
@@ -287,6 +279,10 @@ fn skip_taken<Item, Id: Key>(
     identity(ranking[at]) == pinned_id or shown.has(identity(ranking[at]))
   }
 
+  claim if ranking.get(result) is some(item) {
+    identity(item) != pinned_id and not shown.has(identity(item))
+  }
+
   var at = start
   while at < ranking.size {
     id = identity(ranking[at])
@@ -295,14 +291,4 @@ fn skip_taken<Item, Id: Key>(
   }
 
   at
-}
-
-// The ranking that's behind finishes the round. If they're level, the next flip starts a new one.
-fn is_turn_of_a(picks_a: Size, picks_b: Size, has_opening: Bool, flips: [Bool]) -> Bool {
-  if picks_a != picks_b { return picks_a < picks_b }
-  flip_at(picks_a + Int(has_opening), flips)
-}
-
-fn flip_at(index: Int, flips: [Bool]) -> Bool {
-  flips.get(index) else fail OutOfFlips { given: flips.size }
 }
