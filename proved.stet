@@ -1,6 +1,5 @@
 // A generic function or law is only proved for the types and the closures that it's called with, so
-// this file calls each with several kinds of item and identity. Each caller also makes a claim of
-// its own, to show that a user can build on `blend`'s. Users can't import this file.
+// this file calls each with six kinds of item and identity. Users can't import it, or any in laws/.
 
 import ./laws/experiment
 import ./laws/ownership
@@ -24,66 +23,26 @@ pub fn page_and_url_of(hit: Hit) -> (Int, Text) { (hit.page, hit.url) }
 pub fn same_page(page: Int) -> Int { page }
 pub fn same_url(url: Text) -> Text { url }
 
-pub fn blend_by_page(a: [Hit], b: [Hit], flips: [Bool], limit: Size, pin: Pin<Hit>?) -> Blend<Hit> {
-  claim if succeeds {
-    result.owners == laid_out(a, b, page_of, flips, limit, pin).owners
-  }
+pub type Matching = by_page | by_url | by_borrowed_url | by_page_and_url
 
-  // This has the laws proved for these types.
-  proof cite_laws(a, b, page_of, flips, limit, pin)
-  blend(a, b, page_of, flips, limit, pin)
-}
-
-pub fn blend_by_url(a: [Hit], b: [Hit], flips: [Bool], limit: Size, pin: Pin<Hit>?) -> Blend<Hit> {
-  claim if succeeds {
-    result.owners == laid_out(a, b, url_of, flips, limit, pin).owners
-  }
-
-  // This has the laws proved for these types.
-  proof cite_laws(a, b, url_of, flips, limit, pin)
-  blend(a, b, url_of, flips, limit, pin)
-}
-
-pub fn blend_by_borrowed_url(
+pub fn blend_hits(
   a: [Hit],
   b: [Hit],
+  matching: Matching,
   flips: [Bool],
   limit: Size,
   pin: Pin<Hit>?,
 ) -> Blend<Hit> {
-  claim if succeeds {
-    result.owners == laid_out(a, b, borrowed_url_of, flips, limit, pin).owners
+  match matching {
+    :by_page => blend_with_laws(a, b, page_of, flips, limit, pin)
+    :by_url => blend_with_laws(a, b, url_of, flips, limit, pin)
+    :by_borrowed_url => blend_with_laws(a, b, borrowed_url_of, flips, limit, pin)
+    :by_page_and_url => blend_with_laws(a, b, page_and_url_of, flips, limit, pin)
   }
-
-  // This has the laws proved for these types.
-  proof cite_laws(a, b, borrowed_url_of, flips, limit, pin)
-  blend(a, b, borrowed_url_of, flips, limit, pin)
-}
-
-pub fn blend_by_page_and_url(
-  a: [Hit],
-  b: [Hit],
-  flips: [Bool],
-  limit: Size,
-  pin: Pin<Hit>?,
-) -> Blend<Hit> {
-  claim if succeeds {
-    result.owners == laid_out(a, b, page_and_url_of, flips, limit, pin).owners
-  }
-
-  // This has the laws proved for these types.
-  proof cite_laws(a, b, page_and_url_of, flips, limit, pin)
-  blend(a, b, page_and_url_of, flips, limit, pin)
 }
 
 pub fn blend_pages(a: [Int], b: [Int], flips: [Bool], limit: Size, pin: Pin<Int>?) -> Blend<Int> {
-  claim if succeeds {
-    result.owners == laid_out(a, b, same_page, flips, limit, pin).owners
-  }
-
-  // This has the laws proved for these types.
-  proof cite_laws(a, b, same_page, flips, limit, pin)
-  blend(a, b, same_page, flips, limit, pin)
+  blend_with_laws(a, b, same_page, flips, limit, pin)
 }
 
 pub fn blend_urls(
@@ -93,13 +52,25 @@ pub fn blend_urls(
   limit: Size,
   pin: Pin<Text>?,
 ) -> Blend<Text> {
+  blend_with_laws(a, b, same_url, flips, limit, pin)
+}
+
+fn blend_with_laws<Item: Copy, Id: Key>(
+  a: [Item],
+  b: [Item],
+  identity: pure fn(Item) -> Id,
+  flips: [Bool],
+  limit: Size,
+  pin: Pin<Item>?,
+) -> Blend<Item> {
+  // This shows that a user can build a claim of their own on `blend`'s.
   claim if succeeds {
-    result.owners == laid_out(a, b, same_url, flips, limit, pin).owners
+    result.owners == laid_out(a, b, identity, flips, limit, pin).owners
   }
 
   // This has the laws proved for these types.
-  proof cite_laws(a, b, same_url, flips, limit, pin)
-  blend(a, b, same_url, flips, limit, pin)
+  proof cite_laws(a, b, identity, flips, limit, pin)
+  blend(a, b, identity, flips, limit, pin)
 }
 
 // Citing a law once has it proved for all arguments of those types. Add any new generic law here.
