@@ -1,8 +1,13 @@
-// Times a study of ten million trials from a million visitors, and fails if a step is far too slow.
+// Times a blend of a million items, and a study of ten million trials from a million visitors. It
+// fails if a step is far too slow.
+//
+// `stet prove` takes each program by itself. If this one didn't blend, it would list the steps in
+// drafting.stet as "Not proved, since this program doesn't build their code".
 
 import json
-import teamdraft { Study, Trial }
+import teamdraft { Blend, Pin, Study, Trial }
 
+const ranking_size = 1_000_000
 const visitor_count = 1_000_000
 
 // A close vote takes the longest to judge.
@@ -17,6 +22,12 @@ fn timed<T, E>(step: Str, limit: Duration, work: fn() -> T fails E) -> T {
   Log.line("{step} took {taken}")
   if taken >= limit { fail TooSlow { step } }
   answer
+}
+
+fn large_blend() -> Blend<Int> {
+  a = List.filled_by(ranking_size, page => page)
+  flips = List.filled(teamdraft.flips_needed(a.size, a.size), true)
+  teamdraft.blend(a, a.reversed(), page => page, flips, pin: Pin { item: 7, position: 2 })
 }
 
 fn large_study() -> Study {
@@ -36,6 +47,9 @@ fn large_study() -> Study {
 }
 
 fn main() {
+  owners = timed("blending", 1m, large_blend).owners
+  Console.print("blended: {owners.size} items, {owners.count(owner => owner == :a)} owned by a")
+
   var study = timed("recording", 1m, large_study)
   Console.print("{timed("the verdict", 1s, () => study.verdict(0.05))}")
 
