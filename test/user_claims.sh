@@ -12,12 +12,17 @@ stet add "$package" search/teamdraft
 
 for item in Int Text; do
   cat > src/main.stet <<END
-import search/teamdraft { Blend, Pin, blend, drafted }
+import search/teamdraft { Blend, Pin, blend, drafted, has_items_left, is_balanced }
 
 pub fn itself(item: $item) -> $item { item }
 
 pub fn page(a: [$item], b: [$item], flips: [Bool], limit: Size) -> Blend<$item> {
   claim if succeeds { result.owners == drafted(a, b, itself, flips, limit).owners }
+  claim if succeeds
+      and has_items_left(a, result.items, itself)
+      and has_items_left(b, result.items, itself) {
+    is_balanced(drafted(a, b, itself, flips, limit).pickers[..result.items.size])
+  }
 
   blend(a, b, itself, flips, limit)
 }
