@@ -245,7 +245,10 @@ proof fn pin_keeps_the_balance<Item, Id: Key>(
       has_items_left(b, rest.items[..drafted_size], identity)
     }
 
+    // The pin adds no pick for `a`.
     prove pickers[..n].count_of(:a) == rest.pickers[..drafted_size].count_of(:a)
+
+    // Nor does it add one for `b`.
     prove pickers[..n].count_of(:b) == rest.pickers[..drafted_size].count_of(:b)
   }
 }
